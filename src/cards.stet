@@ -1,0 +1,107 @@
+// A hand of cards in one word, and the shifts and subtractions that look at all its ranks at once.
+//
+// Each rank has four bits, with the lowest rank at the bottom. Three of them count its cards. The
+// fourth is a guard, which a subtraction sets first, so that no rank can borrow from the next.
+
+pub const max_ranks = 16
+pub const max_copies = 7
+
+pub type Rank = Int where 0 <= it < max_ranks
+pub type Copies = Int where 1 <= it <= max_copies
+pub type RunLength = Int where 1 <= it <= max_ranks
+
+// A count for each rank. Its guard bits are clear.
+pub type Cards = u64
+
+// A set of ranks, as their guard bits.
+pub type Ranks = u64
+
+pub const all_ranks: Ranks = 0x8888_8888_8888_8888
+const one_of_each: Cards = 0x1111_1111_1111_1111
+
+pub inline fn one_card(rank: Rank) -> Cards { u64(1) << (4 * rank) }
+pub inline fn one_rank(rank: Rank) -> Ranks { u64(8) << (4 * rank) }
+pub inline fn count(cards: Cards, rank: Rank) -> Int { Int((cards >> (4 * rank)) & 7) }
+pub inline fn has(ranks: Ranks, rank: Rank) -> Bool { ranks & one_rank(rank) != 0 }
+
+// Returns the lowest rank in some Cards or Ranks.
+pub inline fn lowest(word: u64) -> Rank {
+  require word != 0
+
+  word.trailing_zeros() / 4
+}
+
+pub inline fn each_rank(ranks: Ranks, visit: fn(Rank)) {
+  var remaining = ranks
+  while remaining != 0 {
+    visit(lowest(remaining))
+    remaining &= remaining - 1
+  }
+}
+
+pub inline fn ranks_above(rank: Rank) -> Ranks {
+  claim every other in 0..16 { has(result, other) == (other > rank) } by bits
+
+  (all_ranks <<% 4) <<% (4 * rank)
+}
+
+// Returns the ranks at which the hand has at least as many cards as are wanted.
+inline fn ranks_covered(hand: Cards, wanted: Cards) -> Ranks {
+  ((hand | all_ranks) -% wanted) & all_ranks
+}
+
+pub inline fn holds(hand: Cards, wanted: Cards) -> Bool {
+  claim if is_packed(hand) and is_packed(wanted) {
+    result == every rank in 0..16 { count(wanted, rank) <= count(hand, rank) }
+  } by bits
+
+  ranks_covered(hand, wanted) == all_ranks
+}
+
+pub inline fn without(hand: Cards, played: Cards) -> Cards {
+  require holds(hand, played)
+  claim if is_packed(hand) and is_packed(played) {
+    is_packed(result) and every rank in 0..16 {
+      count(result, rank) == count(hand, rank) - count(played, rank)
+    }
+  } by bits
+
+  hand - played
+}
+
+// Returns the ranks of which the hand has that many copies, or more.
+pub inline fn ranks_with(hand: Cards, copies: Copies) -> Ranks {
+  claim every rank in 0..16 { has(result, rank) == (count(hand, rank) >= copies) } by bits
+
+  ranks_covered(hand, one_of_each * u64(copies))
+}
+
+// Returns the lowest rank of each run that has `length` ranks, with `copies` cards of each. A run
+// can go on from a rank to the next only if that rank is in `joins`.
+pub inline fn run_starts(hand: Cards, joins: Ranks, copies: Copies, length: RunLength) -> Ranks {
+  claim every rank in 0..16 {
+    has(result, rank) == is_run(hand, joins, copies, length, rank)
+  } by bits
+
+  enough = ranks_with(hand, copies)
+  var starts = enough
+  for _ in 1..length {
+    if starts == 0 { break }
+
+    // A run that's one longer starts just below a run that has been found.
+    starts = enough & joins & (starts >> 4)
+  }
+
+  starts
+}
+
+pub spec fn is_packed(cards: Cards) -> Bool { cards & all_ranks == 0 }
+
+// What a run is, a rank at a time.
+pub spec fn is_run(hand: Cards, joins: Ranks, copies: Int, length: Int, start: Int) -> Bool {
+  start + length <= 16 and every rank in 0..16 {
+    if start <= rank < start + length {
+      count(hand, rank) >= copies and (rank == start + length - 1 or has(joins, rank))
+    }
+  }
+}
