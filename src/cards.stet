@@ -69,6 +69,13 @@ pub inline fn without(hand: Cards, played: Cards) -> Cards {
   hand - played
 }
 
+// Returns none if the rank's count is full.
+pub fn with_one_more(hand: Cards, rank: Rank) -> Cards? {
+  claim if is_packed(hand) and result is some(larger) { is_packed(larger) } by bits
+
+  if count(hand, rank) == max_copies { none } else { hand + one_card(rank) }
+}
+
 // Returns the ranks of which the hand has that many copies, or more.
 pub inline fn ranks_with(hand: Cards, copies: Copies) -> Ranks {
   claim every rank in 0..16 { has(result, rank) == (count(hand, rank) >= copies) } by bits

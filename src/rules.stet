@@ -32,6 +32,8 @@ pub data Rules {
   shapes: List<Shape>,
 }
 
+pub fn Rules.has_name(self, name: Str) -> Bool { @shapes.any(shape => shape.name == name) }
+
 // Returns the ranks at which the hand can make the shape.
 pub inline fn Rules.starts(self, shape: Shape, hand: Cards) -> Ranks {
   match shape.form {
