@@ -1,0 +1,148 @@
+// Reads a puzzle: the rules of a game, two hands, and perhaps a play to beat. README.md has the
+// format.
+import ./cards { Cards }
+import ./game { Position }
+import ./notation { Mistake }
+import ./rules { Form, Rules, Shape }
+
+// The first of the players is the one to move.
+pub data Puzzle { rules: Rules, players: [Text; 2], start: Position }
+
+type Hand { player: Text, held: Cards }
+
+// The play on the table is read last, since its combination may be defined below it.
+type TableLine { number: Int, text: Text }
+
+type Draft { rules: Rules, hands: List<Hand> = [], table_line: TableLine? = none }
+
+pub fn parse(text: Str) -> Puzzle {
+  var draft = Draft { rules: Rules { rank_names: [], joins: 0, shapes: [] } }
+  for index, line in text.trim_prefix("\u{feff}").lines() {
+    (content, _) = line.cut('#')
+    if content.is_blank() { continue }
+    draft.add_line(index + 1, content) catch e { fail on_line(index + 1, e) }
+  }
+
+  [first, second] = draft.hands else fail Mistake { message: "a puzzle needs two hands" }
+  if not draft.rules.shapes.any(shape => shape.form == :run(1, 1) and shape.tier == 0) {
+    fail Mistake { message: "the rules must allow single cards, as in 'allow single: set 1'" }
+  }
+
+  var start = Position { mover: first.held, waiter: second.held }
+  if draft.table_line is some(line) {
+    start.on_table = notation.read_play(draft.rules, line.text.words().list()) catch e {
+      fail on_line(line.number, e)
+    }
+  }
+
+  Puzzle { rules: draft.rules, players: [first.player, second.player], start }
+}
+
+fn on_line(number: Int, mistake: Mistake) -> Mistake {
+  Mistake { message: "line {number}: {mistake.message}" }
+}
+
+fn Draft.add_line(edit self, number: Int, line: Str) {
+  (head, some(body)) = line.cut(':') else fail Mistake { message: "expected a colon" }
+  words = body.words().list()
+  match head.words().list() {
+    ["ranks"] => @set_ranks(words)
+    _ if @rules.rank_names.is_empty() => fail Mistake { message: "expected 'ranks:' first" }
+    ["allow", name] => @add_combination(name, words, overrides: false)
+    ["override", name] => @add_combination(name, words, overrides: true)
+    ["hand", player] => @add_hand(player, words)
+    ["table"] => {
+      if @table_line is not none { fail Mistake { message: "the table is given twice" } }
+      @table_line = TableLine { number, text: body }
+    }
+    else => {
+      fail Mistake { message: "expected 'allow NAME:', 'override NAME:', 'hand NAME:' or 'table:'" }
+    }
+  }
+}
+
+fn Draft.set_ranks(edit self, words: [Str]) {
+  if not @rules.rank_names.is_empty() { fail Mistake { message: "the ranks are given twice" } }
+  var follows_rank = false
+  for word in words {
+    if word != "|" {
+      rank = @rules.rank_names.size
+      if rank == cards.max_ranks {
+        fail Mistake { message: "more than {cards.max_ranks} ranks" }
+      }
+
+      @check_unused(word)
+      @rules.rank_names.push(word)
+      if follows_rank { @rules.joins |= cards.one_rank(rank - 1) }
+    }
+
+    follows_rank = word != "|"
+  }
+
+  if @rules.rank_names.is_empty() { fail Mistake { message: "expected some ranks" } }
+}
+
+// A move is written with these words, so each of them can only mean one thing.
+fn Draft.check_unused(self, word: Str) {
+  if word == "pass" or @rules.has_name(word) or @rules.rank_names.any(name => name == word) {
+    fail Mistake { message: "'{word}' already means something" }
+  }
+}
+
+fn Draft.add_hand(edit self, player: Str, words: [Str]) {
+  if @hands.size == 2 { fail Mistake { message: "more than two hands" } }
+  if @hands.any(hand => hand.player == player) {
+    fail Mistake { message: "{player} already has a hand" }
+  }
+
+  @hands.push(Hand { player, held: notation.read_cards(@rules, words) })
+}
+
+fn Draft.add_combination(edit self, name: Str, words: [Str], overrides: Bool) {
+  @check_unused(name)
+  for form in read_forms(@rules, words) {
+    same = @rules.shapes.first_where(shape => shape.form == form and (shape.tier > 0) == overrides)
+    if same is some(earlier) { fail Mistake { message: "{name} overlaps {earlier.name}" } }
+
+    // Each overriding shape is in a tier above all that came before it.
+    @rules.shapes.push(Shape.new(name, form, if overrides { @rules.shapes.size + 1 } else { 0 }))
+  }
+}
+
+// Returns each size of a combination, from the smallest up.
+fn read_forms(rules: Rules, words: [Str]) -> List<Form> {
+  match words {
+    ["set", sizes] => read_sizes(sizes, 1, cards.max_copies).map(copies => Form.run(copies, 1))
+    ["run", lengths] => runs(lengths, 1)
+    ["run", lengths, "of", size] => runs(lengths, read_number(size, 1, cards.max_copies))
+    ["cards", ..] => {
+      named = notation.read_cards(rules, words[1..])
+      lowest = cards.lowest(named)
+      [:named(named >> (4 * lowest), lowest)]
+    }
+    else => fail Mistake { message: "expected 'set N', 'run N', 'run N of N' or 'cards ...'" }
+  }
+}
+
+fn runs(lengths: Str, copies: Int) -> List<Form> {
+  read_sizes(lengths, 2, cards.max_ranks).map(length => Form.run(copies, length))
+}
+
+// Reads "3", "3-5" or "3+".
+fn read_sizes(word: Str, least: Int, most: Int) -> List<Int> {
+  var low = least, high = most
+  if word.strip_suffix("+") is some(start) {
+    low = read_number(start, least, most)
+  } else {
+    (start, end) = word.cut('-')
+    low = read_number(start, least, most)
+    high = read_number(end else start, low, most)
+  }
+
+  List.filled_by(high - low + 1, i => low + i)
+}
+
+fn read_number(word: Str, least: Int, most: Int) -> Int {
+  if word.parse_digits(10) is some(number) and least <= number <= most { return Int(number) }
+  fail Mistake { message: "expected a number from {least} to {most}, but found '{word}'" }
+}
