@@ -1,48 +1,36 @@
-// program [FILE]
+// empty-hand PUZZLE
 //
-// Reads the named file, or standard input if there's none, passes the bytes to the rules module,
-// and writes the result to standard output.
+// Solves an open-hand ending of a climbing card game, and prints how it's won.
 import cli
 import io
 import system
-import ./sample
+import ./notation { Mistake }
+import ./puzzle
+import ./report
 
-// Reads a file, and writes the result.
-data Options { file: cli.File? }
-
-Options is cli.Cli { file as "FILE" }
-
-// The ways that a run can fail. Each one holds the message for the user.
-type Failure = read_failed(Text) | write_failed(Text)
-
-// This keeps the whole input in memory. If it may be large, use the reader's `each_line` instead.
-fn read_input(file: cli.File?) -> List<u8> {
-  reader = if file is some(named) { io.reader(named.path()) } else { io.stdin() }
-  reader.read_all()
+// Solves an open-hand ending of a climbing card game.
+data Options {
+  file: cli.FileOrDash,  // the rules and the two hands, or - for standard input
 }
 
-// If you add commands that change saved data, have them all save through one function, and check
-// your rules about that data there (`stet doc PROVE-MORE.change`).
-fn run(options: Options) {
-  input = read_input(options.file) catch e { fail Failure.read_failed("{e}") }
-  output = sample.process(input)
-  io.with_stdout(printer => printer(output)) catch e {
-    fail Failure.write_failed("the output is incomplete: {e.text()}")
+Options is cli.Cli { file as "PUZZLE" }
+
+fn read_puzzle(options: Options) -> puzzle.Puzzle {
+  input = io.reader_or_stdin(options.file.path()).read_all() catch e {
+    fail Mistake { message: "{e}" }
   }
-}
 
-// Prints the message on standard error, with any control characters escaped, and returns the code.
-fn report_error(exit_code: u8, message: Str) -> u8 {
-  io.report(exit_code, "program: {system.unquoted_line(message)}")
+  puzzle.parse(input.utf8() else fail Mistake { message: "the puzzle isn't UTF-8" })
 }
 
 fn main() -> u8 {
-  options = cli.read<Options>("program") catch e { return cli.report(e) }
-  run(options) catch failure {
-    return match failure {
-      :read_failed(message) => report_error(2, message)
-      :write_failed(message) => report_error(3, message)
-    }
+  options = cli.read<Options>("empty-hand") catch e { return cli.report(e) }
+  ending = read_puzzle(options) catch e {
+    return io.report(2, "empty-hand: {system.unquoted_line(e.message)}")
+  }
+
+  io.with_stdout(add => add(report.summary(ending))) catch e {
+    return io.report(101, "empty-hand: the output is incomplete: {e}")
   }
 
   0

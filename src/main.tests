@@ -1,79 +1,50 @@
-// These tests run the real main on a simulated machine. Add your spec's examples here.
-import tasks
-import server/scenarios { CommandResult, check_concurrent, run_command, start_command }
+// These tests run the real main on a simulated machine.
+import server/scenarios { CommandResult, run_command, start_command }
 
-// Runs a test's commands on a machine that starts with these files.
-fn with_tool(scene: fn()) {
-  scenarios.run(main, autostart: false, files: [("in", "a\nb\n")], scene)
+const house_rules = """
+  ranks: 3 4 5 6 7 8 9 10 J Q K A | 2
+  allow single: set 1
+  allow pair: set 2
+  allow straight: run 3+
+  override bomb: set 4
+
+  """
+
+// Runs a test's commands on a machine whose file "in" has the house rules and these lines.
+fn with_deal(deal: Str, scene: fn()) {
+  scenarios.run(main, autostart: false, files: [("in", "{house_rules}{deal}")], scene)
 }
 
-// Commands that may run at the same time on the same files. List every command that writes, and one
-// that reads. The test pauses one command at each of its file operations in turn, and runs the
-// other meanwhile. If two runs never share a file, delete this table and its test.
-table Concurrent | arguments: Str {
-  read           | "in"
-}
-
-test "two commands at once act as if one ran after the other" (
-  first: Concurrent,
-  second: Concurrent,
-) with scenarios {
-  // `busy` lists the messages with which a command refuses to run beside another on purpose.
-  with_tool(() => check_concurrent(first.arguments, second.arguments, busy: ["it's busy"]))
-}
-
-// A test like this one suits a command that writes files. It tries a kill, a power loss and a
-// failing disk at each of the command's file operations, and then runs the command again. `reads`
-// are commands that print the state. Without them, it compares the files.
-//
-//   test "whatever fails, the state is the old one or the new one" with scenarios {
-//     with_tool(() => check_all_or_nothing("append in c", reads: ["show c"]))
-//   }
-
-// The generated input uses only a few words, so that the same word often appears more than once.
-table Word | text: Str {
-  a        | "a"
-  b        | "b"
-  blank    | ""
-}
-
-// Replace this with a model of your spec: work out the answer in a slow and obvious way, and
-// compare the whole output.
-test "matches a simple model" (words: List<Word>, ends_with_newline: Bool) with scenarios {
-  var input = words.map(word => word.text).join("\n")
-  if ends_with_newline { input += "\n" }
-  expected = input  // Compute this from `words`, as the spec describes.
-  with_tool(() => {
-    expect run_command("", input: input) == CommandResult { stdout: expected }
+test "it lists the winning plays" with scenarios {
+  with_deal("hand Ann: 3 A A\nhand Bob: K K", () => {
+    expect run_command("in") == CommandResult {
+      stdout: "Ann wins.\n\nWinning plays:\n  single 3\n  single A\n  pair A A\n",
+    }
   })
 }
 
-// Changes one byte of a valid input, or truncates the input there. A loop that stops making
-// progress runs into the limits and fails this test.
-test "damaged input doesn't hang the program" (position: u16, new_byte: u8?) {
-  var input = copy "a\nb\n".bytes  // Use an input that has every part of your format in it.
-  index = Int(position) % input.size
-  if new_byte is some(byte) { input[index] = byte } else { input.truncate(index) }
-  _ = tasks.isolated(
-    limits: tasks.Limits { cpu: :total(1s), memory: 1 << 28 },
-    () => sample.process(input).size,
-  )
+test "it reads standard input" with scenarios {
+  with_deal("", () => {
+    expect run_command("-", input: "{house_rules}hand Ann: 3 5\nhand Bob: K")
+      == CommandResult { stdout: "Bob wins.\n" }
+  })
 }
 
-// Write one line for each case. Keep long output in a file:
-// `const expected: [u8] = embed "../test/a.out"`.
-test "the spec's examples, and each exit code" with scenarios {
-  with_tool(() => {
-    expect run_command("in") == CommandResult { stdout: "a\nb\n" }
+test "a puzzle that can't be read exits with 2" with scenarios {
+  with_deal("hand Ann: 1", () => {
+    expect run_command("in")
+      == CommandResult { exit_code: 2, stderr: "empty-hand: line 6: '1' isn't a rank\n" }
     expect run_command("x")
-      == CommandResult { exit_code: 2, stderr: "program: \"x\": no such file or folder\n" }
+      == CommandResult { exit_code: 2, stderr: "empty-hand: \"x\": no such file or folder\n" }
+    scenarios.write_file("bytes", [u8(0xff)])
+    expect run_command("bytes")
+      == CommandResult { exit_code: 2, stderr: "empty-hand: the puzzle isn't UTF-8\n" }
     expect run_command("--help").stdout.contains("usage")
   })
 }
 
-// To choose another code, print with `io.write_stdout`.
 test "a reader that goes away ends the tool with 141" with scenarios {
-  with_tool(() => {
+  with_deal("hand Ann: 3\nhand Bob: 4", () => {
     process = start_command("in")
     process.close_output()
     expect process.wait_for_exit(1m) == 141

@@ -56,6 +56,15 @@ pub fn Game.next_states(self, state: State) -> List<State> {
   states
 }
 
+// Tries every move. `known` has the states of this game that are already solved.
+pub fn Game.mover_wins(self, state: State, edit known: Map<State, Bool>) -> Bool {
+  if state.waiter.is_empty() { return false }
+  if known.get(state) is some(wins) { return wins }
+  wins = @next_states(state).any(next => not @mover_wins(next, edit known))
+  known[state] = wins
+  wins
+}
+
 // Invents a game. Most have few ranks, so that small hands make many combinations.
 pub fn invent(edit rng: random.Rng) -> Game {
   rank_count = if rng.chance(0.2) { 16 } else { rng.between(3, 9) }

@@ -1,0 +1,15 @@
+import random
+import ./model { State }
+
+// One solver takes several deals, so that each can be misled by what the others left in its memo.
+test "the winning moves are the model's" (seed: u64) {
+  var rng = random.new(seed), known = Map<State, Bool>()
+  invented = model.invent(edit rng)
+  var solver = Solver.new(invented.rules())
+  for _ in 0..4 {
+    state = invented.deal(edit rng, 6)
+    winning = invented.next_states(state).filter(next => not invented.mover_wins(next, edit known))
+    expect solver.winning_moves(state.position()) == winning.map(next => next.last_move())
+    expect solver.mover_wins(state.position()) == (winning.size > 0)
+  }
+}
