@@ -31,6 +31,15 @@ pub inline fn lowest(word: u64) -> Rank {
   word.trailing_zeros() / 4
 }
 
+pub inline fn highest(word: u64) -> Rank {
+  require word != 0
+
+  (word.bit_width() - 1) / 4
+}
+
+// Returns the hand's cards of those ranks.
+pub inline fn only(hand: Cards, ranks: Ranks) -> Cards { hand & (ranks - (ranks >> 3)) }
+
 pub inline fn each_rank(ranks: Ranks, visit: fn(Rank)) {
   var remaining = ranks
   while remaining != 0 {

@@ -1,0 +1,41 @@
+import random
+import ./model { State }
+import ./puzzle
+
+// Returns Ann's margin once she has passed, which gives Bob the lead.
+fn margin_after_pass(ann: Str, bob: Str) -> Int {
+  ending = puzzle.parse("""
+    ranks: 1 2 3 4 5 6 7 8 9
+    allow single: set 1
+    allow pair: set 2
+    override bomb: set 3
+    hand Ann: {ann}
+    hand Bob: {bob}
+    """)
+  tempo = Tempo.new(ending.rules)
+  tempo.margin(ending.start.mover, none, tempo.opponent(ending.start.waiter))
+}
+
+test "a high pair is split to stop loose cards" { expect margin_after_pass("1 9 9", "2 3 4") == 1 }
+
+test "cards that can be played together aren't loose" {
+  expect margin_after_pass("1 9", "2 3") == 0
+  expect margin_after_pass("1 9", "2 2 3") == -1
+}
+
+test "a bomb is a threat" { expect margin_after_pass("1 9", "2 3 4 4 4") == -1 }
+
+test "whoever is said to be sure of a win does win in the model" (seed: u64) {
+  var rng = random.new(seed), known = Map<State, Bool>()
+  invented = model.invent(edit rng)
+  tempo = Tempo.new(invented.rules())
+  for _ in 0..3 {
+    _ = invented.mover_wins(invented.deal(edit rng, 7), edit known)
+  }
+
+  for state, mover_wins in known {
+    position = state.position()
+    margin = tempo.margin(position.waiter, position.on_table, tempo.opponent(position.mover))
+    expect margin < 0 or not mover_wins
+  }
+}
