@@ -22,6 +22,15 @@ pub inline fn Position.each_move(self, rules: Rules, visit: fn(Move)) {
   if @on_table is not none { visit(:pass) }
 }
 
+pub inline fn Position.must_pass(self, rules: Rules) -> Bool {
+  for index, shape in rules.shapes {
+    beating = rules.beating_ranks(index, @on_table)
+    if beating != 0 and rules.starts(shape, @mover) & beating != 0 { return false }
+  }
+
+  @on_table is not none
+}
+
 pub fn Position.moves(self, rules: Rules) -> List<Move> {
   var moves = List<Move>()
   if not @is_over() { @each_move(rules, move => moves.push(move)) }

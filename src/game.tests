@@ -29,6 +29,7 @@ test "the moves, and where they lead, are the model's" (seed: u64) {
   for _ in 0..10 {
     state = invented.deal(edit rng, 20)
     position = state.position()
+    expect position.must_pass(rules) == (position.moves(rules) == [:pass])
     expect position.moves(rules).map(move => position.after(rules, move))
       == invented.next_states(state).map(next => next.position())
   }

@@ -3,18 +3,31 @@ import ./game { Move, Position }
 import ./memo { Essence, Memo }
 import ./outline { Bonds }
 import ./rules { Rules }
+import ./tempo { Tempo }
 
 // A memo of this size takes about 470 MB.
 const default_memo_slots = 1 << 23
 
-pub type Solver { pub readonly rules: Rules, bonds: Bonds, memo: Memo, searched: Int }
+// A move that's still to be searched. The one with the highest promise goes first.
+data Candidate { move: Move, promise: Int }
+
+pub type Solver {
+  pub readonly rules: Rules,
+  bonds: Bonds,
+  tempo: Tempo,
+  memo: Memo,
+  candidates: List<Candidate> = [],  // A stack, which all levels of the search share.
+  searched: Int = 0,
+}
 
 pub fn Solver.new(rules: Rules, memo_slots: Size = default_memo_slots) -> Solver {
-  Solver { rules, bonds: Bonds.new(rules), memo: Memo.new(memo_slots), searched: 0 }
+  Solver { rules, bonds: Bonds.new(rules), tempo: Tempo.new(rules), memo: Memo.new(memo_slots) }
 }
 
 pub fn Solver.mover_wins(edit self, position: Position) -> Bool {
   if position.is_over() { return false }
+  if position.must_pass(@rules) { return not @mover_wins(position.after(@rules, :pass)) }
+
   essence = Essence.new(@rules, @bonds, position)
   if @memo.mover_wins(essence) is some(wins) { return wins }
 
@@ -26,11 +39,24 @@ pub fn Solver.mover_wins(edit self, position: Position) -> Bool {
 }
 
 pub fn Solver.winning_move(edit self, position: Position) -> Move? {
-  for move in position.moves(@rules) {
-    if not @mover_wins(position.after(@rules, move)) { return move }
+  if position.is_over() { return none }
+  first = @candidates.size
+  opponent = @tempo.opponent(position.waiter)
+  var winning: Move? = none
+  position.each_move(@rules, move => {
+    if winning is not none { return }
+    next = position.after(@rules, move)
+    margin = if next.is_over() { 0 } else { @tempo.margin(next.waiter, next.on_table, opponent) }
+    if margin >= 0 { winning = move }
+    @candidates.push(Candidate { move, promise: promise(@rules, move, margin) })
+  })
+
+  while winning is none and @take_most_promising(first) is some(move) {
+    if not @mover_wins(position.after(@rules, move)) { winning = move }
   }
 
-  none
+  @candidates.truncate(first)
+  winning
 }
 
 pub fn Solver.winning_moves(edit self, position: Position) -> List<Move> {
@@ -40,4 +66,15 @@ pub fn Solver.winning_moves(edit self, position: Position) -> List<Move> {
   }
 
   winning
+}
+
+// Among moves with the same margin, low plays come first, then a pass, and then overriding plays.
+inline fn promise(rules: Rules, move: Move, margin: Int) -> Int {
+  :play(play) = move else return 64 * margin - 16
+  64 * margin - play.rank - if rules.shapes[play.shape].tier > 0 { 17 } else { 0 }
+}
+
+inline fn Solver.take_most_promising(edit self, first: Size) -> Move? {
+  best = try @candidates[first..].find_max_by(candidate => candidate.promise)
+  @candidates.swap_remove(first + best).move
 }
