@@ -6,7 +6,7 @@ import io
 import system
 import ./notation { Mistake }
 import ./puzzle
-import ./report
+import ./report { Report }
 
 // Solves an open-hand ending of a climbing card game.
 data Options {
@@ -29,7 +29,8 @@ fn main() -> u8 {
     return io.report(2, "empty-hand: {system.unquoted_line(e.message)}")
   }
 
-  io.with_stdout(add => add(report.summary(ending))) catch e {
+  var solution = Report.new(ending)
+  io.with_stdout(add => add(solution.summary())) catch e {
     return io.report(101, "empty-hand: the output is incomplete: {e}")
   }
 

@@ -15,18 +15,73 @@ fn with_deal(deal: Str, scene: fn()) {
   scenarios.run(main, autostart: false, files: [("in", "{house_rules}{deal}")], scene)
 }
 
-test "it lists the winning plays" with scenarios {
-  with_deal("hand Ann: 3 A A\nhand Bob: K K", () => {
-    expect run_command("in") == CommandResult {
-      stdout: "Ann wins.\n\nWinning plays:\n  single 3\n  single A\n  pair A A\n",
-    }
+const patience = "hand Ann: 4 5 6 8 9 9 9 2\nhand Bob: 5 8 9 10 Q A"
+
+test "it prints the winning plays, an answer to each reply, and a line" with scenarios {
+  stdout = """
+    Ann wins.
+
+    Winning plays:
+      single 8
+
+    Answers to Bob, after single 8:
+      single 9 -> single 2
+      single 10 -> single 2
+      single Q -> pass (necessary)
+      single A -> pass (necessary)
+      pass -> single 9
+
+    One way to the end:
+      Ann: single 8
+      Bob: single Q
+      Ann: pass (necessary)
+      Bob: single 5
+      Ann: single 9
+      Bob: single 10
+      Ann: single 2
+      Bob: pass
+      Ann: pair 9 9
+      Bob: pass
+      Ann: straight 4 5 6 (out)
+
+    """
+  with_deal(patience, () => { expect run_command("in") == CommandResult { stdout } })
+}
+
+test "if the first player loses, each of their plays is answered" with scenarios {
+  stdout = """
+    Bob wins.
+
+    Answers to Ann:
+      single 3 -> single K (out)
+      single 5 -> single K (out)
+
+    One way to the end:
+      Ann: single 3
+      Bob: single K (out)
+
+    """
+  with_deal("", () => {
+    expect run_command("-", input: "{house_rules}hand Ann: 3 5\nhand Bob: K")
+      == CommandResult { stdout }
   })
 }
 
-test "it reads standard input" with scenarios {
-  with_deal("", () => {
-    expect run_command("-", input: "{house_rules}hand Ann: 3 5\nhand Bob: K")
-      == CommandResult { stdout: "Bob wins.\n" }
+test "a win in one play needs no answers" with scenarios {
+  with_deal("hand Ann: A A\nhand Bob: K", () => {
+    expect run_command("in")
+      == CommandResult { stdout: "Ann wins.\n\nWinning plays:\n  single A\n  pair A A (out)\n" }
+  })
+}
+
+test "a pass is only called necessary if there's a play and it loses" with scenarios {
+  (deal, winning) = each(
+    ("table: Q\nhand Ann: 4 5 6 9 9 9 2\nhand Bob: 5 8 9 10 A", "  pass (necessary)\n"),
+    ("table: 2\nhand Ann: A\nhand Bob: 3 4", "  pass\n"),
+    ("table: K\nhand Ann: A\nhand Bob: 3 4", "  single A (out)\n  pass\n"),
+  )
+  with_deal(deal, () => {
+    expect "{run_command("in").stdout}\n".starts_with("Ann wins.\n\nWinning plays:\n{winning}\n")
   })
 }
 

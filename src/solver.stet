@@ -3,7 +3,7 @@ import ./game { Move, Position }
 import ./memo { Essence, Memo }
 import ./outline { Bonds }
 import ./rules { Rules }
-import ./tempo { Tempo }
+import ./tempo { Opponent, Tempo }
 
 // A memo of this size takes about 470 MB.
 const default_memo_slots = 1 << 23
@@ -45,8 +45,7 @@ pub fn Solver.winning_move(edit self, position: Position) -> Move? {
   var winning: Move? = none
   position.each_move(@rules, move => {
     if winning is not none { return }
-    next = position.after(@rules, move)
-    margin = if next.is_over() { 0 } else { @tempo.margin(next.waiter, next.on_table, opponent) }
+    margin = margin_of(@tempo, position.after(@rules, move), opponent)
     if margin >= 0 { winning = move }
     @candidates.push(Candidate { move, promise: promise(@rules, move, margin) })
   })
@@ -66,6 +65,19 @@ pub fn Solver.winning_moves(edit self, position: Position) -> List<Move> {
   }
 
   winning
+}
+
+// Returns the move that comes closest to winning, or none if the game is over.
+pub fn Solver.best_try(self, position: Position) -> Move? {
+  opponent = @tempo.opponent(position.waiter)
+  position.moves(@rules).max_by(
+    move => promise(@rules, move, margin_of(@tempo, position.after(@rules, move), opponent))
+  )
+}
+
+// This is 0 or more only if the move that led to `next` is sure to win.
+inline fn margin_of(tempo: Tempo, next: Position, opponent: Opponent) -> Int {
+  if next.is_over() { 0 } else { tempo.margin(next.waiter, next.on_table, opponent) }
 }
 
 // Among moves with the same margin, low plays come first, then a pass, and then overriding plays.
