@@ -1,4 +1,4 @@
-// empty-hand PUZZLE
+// empty-hand [--proof] PUZZLE
 //
 // Solves an open-hand ending of a climbing card game, and prints how it's won.
 import cli
@@ -11,6 +11,7 @@ import ./report { Report }
 // Solves an open-hand ending of a climbing card game.
 data Options {
   file: cli.FileOrDash,  // the rules and the two hands, or - for standard input
+  proof: Bool,           // print the answer to every reply, all the way to the end
 }
 
 Options is cli.Cli { file as "PUZZLE" }
@@ -30,7 +31,9 @@ fn main() -> u8 {
   }
 
   var solution = Report.new(ending)
-  io.with_stdout(add => add(solution.summary())) catch e {
+  io.with_stdout(add => {
+    if options.proof { solution.write_proof(add) } else { add(solution.summary()) }
+  }) catch e {
     return io.report(101, "empty-hand: the output is incomplete: {e}")
   }
 

@@ -85,6 +85,23 @@ test "a pass is only called necessary if there's a play and it loses" with scena
   })
 }
 
+test "--proof prints every position that the loser can face" with scenarios {
+  stdout = """
+    Ann wins.
+
+    Start with single 3, see 1
+
+    1. Bob: 4 5 | Ann: A | Bob to beat single 3
+      single 4 -> single A (out)
+      single 5 -> single A (out)
+      pass -> single A (out)
+
+    """
+  with_deal("hand Ann: 3 A\nhand Bob: 4 5", () => {
+    expect run_command("--proof in") == CommandResult { stdout }
+  })
+}
+
 test "a puzzle that can't be read exits with 2" with scenarios {
   with_deal("hand Ann: 1", () => {
     expect run_command("in")

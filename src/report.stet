@@ -1,6 +1,6 @@
 // The solution of a puzzle, as it's printed.
 import ./game { Move, Position }
-import ./notation { move_text }
+import ./notation { cards_text, move_text }
 import ./puzzle { Puzzle }
 import ./solver { Solver }
 import ./strategy { Exchange }
@@ -35,6 +35,48 @@ pub fn Report.summary(edit self) -> Text {
   }
 
   "{text}\nOne way to the end:\n{line}{@line_from(faced)}"
+}
+
+// Writes the whole strategy. Each position that the loser can face is numbered, and lists every
+// move with its answer and the position that follows.
+pub fn Report.write_proof<E>(edit self, add: fn([u8]) fails E) {
+  add("{@winner} wins.\n")
+  var numbers = Map<Position, Int>(), pending = Deque<Position>(), first = @start
+  if @mover_wins {
+    opening = strategy.answer(edit @solver, @start)
+    first = @start.after(@solver.rules, opening)
+    add("\nStart with {@winning_text(@start, opening)}")
+    add(if first.is_over() { "\n" } else { ", see 1\n" })
+  }
+
+  if first.is_over() { return }
+
+  numbers[first] = 1
+  pending.push_back(first)
+  while pending.pop_front() is some(faced) {
+    add("\n{numbers[faced]}. {@position_text(faced)}\n")
+    for exchange in strategy.all_exchanges(edit @solver, faced) {
+      add("  {@exchange_text(faced, exchange)}")
+      if not exchange.next.is_over() {
+        if not numbers.has(exchange.next) {
+          numbers[exchange.next] = numbers.size + 1
+          pending.push_back(exchange.next)
+        }
+
+        add(", see {numbers[exchange.next]}")
+      }
+
+      add("\n")
+    }
+  }
+}
+
+fn Report.position_text(self, faced: Position) -> Text {
+  rules = @solver.rules
+  task = if faced.on_table is some(play) { "beat {move_text(rules, :play(play))}" } else { "lead" }
+  hands =
+    "{@loser}: {cards_text(rules, faced.mover)} | {@winner}: {cards_text(rules, faced.waiter)}"
+  "{hands} | {@loser} to {task}"
 }
 
 fn Report.line_from(edit self, lost: Position) -> Text {
