@@ -1,4 +1,4 @@
-// empty-hand [--proof] PUZZLE
+// empty-hand [--proof] PUZZLE [MOVE...]
 //
 // Solves an open-hand ending of a climbing card game, and prints how it's won.
 import cli
@@ -11,17 +11,23 @@ import ./report { Report }
 // Solves an open-hand ending of a climbing card game.
 data Options {
   file: cli.FileOrDash,  // the rules and the two hands, or - for standard input
+  moves: List<Text>,     // moves to make before solving, such as "9 9" or pass
   proof: Bool,           // print the answer to every reply, all the way to the end
 }
 
-Options is cli.Cli { file as "PUZZLE" }
+Options is cli.Cli { file as "PUZZLE", moves as "MOVE" }
 
 fn read_puzzle(options: Options) -> puzzle.Puzzle {
   input = io.reader_or_stdin(options.file.path()).read_all() catch e {
     fail Mistake { message: "{e}" }
   }
 
-  puzzle.parse(input.utf8() else fail Mistake { message: "the puzzle isn't UTF-8" })
+  var ending = puzzle.parse(input.utf8() else fail Mistake { message: "the puzzle isn't UTF-8" })
+  for index, move in options.moves {
+    ending.make_move(move) catch e { fail Mistake { message: "move {index + 1}: {e.message}" } }
+  }
+
+  ending
 }
 
 fn main() -> u8 {

@@ -102,6 +102,34 @@ test "--proof prints every position that the loser can face" with scenarios {
   })
 }
 
+test "moves on the command line are made first" with scenarios {
+  with_deal(patience, () => {
+    expect run_command("in 8 Q").stdout
+      .starts_with("Ann wins.\n\nWinning plays:\n  pass (necessary)\n\n")
+    expect run_command("in 8 Q 2").stdout.starts_with("Bob wins.\n\nWinning plays:\n")
+    expect run_command("in '4 5 6' '8 9 10'").exit_code == 0
+  })
+}
+
+test "a move that breaks the rules is refused" with scenarios {
+  with_deal("hand Ann: 5 9\nhand Bob: 5 K K", () => {
+    expect run_command("in 5 pass 9") == CommandResult { stdout: "Ann wins.\n" }
+    expect run_command("--proof in 5 pass 9") == CommandResult { stdout: "Ann wins.\n" }
+    for (moves, message) in [
+      ("pass", "move 1: Ann has the lead, and can't pass"),
+      ("K", "move 1: Ann doesn't hold those cards"),
+      ("'5 9'", "move 1: '5 9' isn't an allowed combination"),
+      ("5 5", "move 2: Bob has to beat single 5, or pass"),
+      ("5 'K K'", "move 2: Bob has to beat single 5, or pass"),
+      ("5 pass pass", "move 3: Ann has the lead, and can't pass"),
+      ("5 pass 9 K", "move 4: Ann has already won"),
+    ] {
+      expect run_command("in {moves}")
+        == CommandResult { exit_code: 2, stderr: "empty-hand: {message}\n" }
+    }
+  })
+}
+
 test "a puzzle that can't be read exits with 2" with scenarios {
   with_deal("hand Ann: 1", () => {
     expect run_command("in")

@@ -1,7 +1,7 @@
 // Reads a puzzle: the rules of a game, two hands, and perhaps a play to beat. README.md has the
 // format.
 import ./cards { Cards }
-import ./game { Position }
+import ./game { Move, Position }
 import ./notation { Mistake }
 import ./rules { Form, Rules, Shape }
 
@@ -36,6 +36,28 @@ pub fn parse(text: Str) -> Puzzle {
   }
 
   Puzzle { rules: draft.rules, players: [first.player, second.player], start }
+}
+
+// Moves the start of the puzzle on by one turn.
+pub fn Puzzle.make_move(edit self, text: Str) {
+  claim if fails { identical(self, old self) }
+
+  move = notation.read_move(@rules, text)
+  [mover, waiter] = copy @players
+  if @start.is_over() { fail Mistake { message: "{waiter} has already won" } }
+  if not @start.moves(@rules).has(move) {
+    fail Mistake { message: "{mover} {why_illegal(@rules, @start, move)}" }
+  }
+
+  @start = @start.after(@rules, move)
+  @players = [waiter, mover]
+}
+
+fn why_illegal(rules: Rules, position: Position, move: Move) -> Text {
+  :play(play) = move else return "has the lead, and can't pass"
+  if not cards.holds(position.mover, rules.cards_of(play)) { return "doesn't hold those cards" }
+  last = position.on_table else panic("the leader may make any play")
+  "has to beat {notation.move_text(rules, :play(last))}, or pass"
 }
 
 fn on_line(number: Int, mistake: Mistake) -> Mistake {
