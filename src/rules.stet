@@ -50,6 +50,8 @@ pub inline fn Rules.cards_of(self, play: Play) -> Cards {
 
 // Returns the ranks at which a shape would beat what's on the table.
 pub inline fn Rules.beating_ranks(self, shape: Size, on_table: Play?) -> Ranks {
+  require shape < @shapes.size
+  require if on_table is some(last) { last.shape < @shapes.size }
   claim every rank in 0..16 {
     cards.has(result, rank) == match on_table {
       none => true
