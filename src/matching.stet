@@ -8,34 +8,41 @@ import ./cards { Cards }
 const low_halves: u64 = 0x0f0f_0f0f_0f0f_0f0f
 const one_in_each_byte: u64 = 0x0101_0101_0101_0101
 
-// A byte for each even rank, and one for each odd rank.
-pub type Tally { even: u64, odd: u64 }
+// A byte for each even rank, and then one for each odd rank.
+pub type Tally = [u8; cards.max_ranks]
 
-// Returns the number of cards at or below each rank.
-inline fn running_total(hand: Cards) -> Tally {
-  odd = (hand >> 4) & low_halves
-  through_odd = ((hand & low_halves) + odd) *% one_in_each_byte
-  Tally { even: through_odd - odd, odd: through_odd }
+inline fn tally(even: u64, odd: u64) -> Tally {
+  var bytes = [u8(0); cards.max_ranks]
+  bytes.store_le64(0, even)
+  bytes.store_le64(8, odd)
+  bytes
 }
 
-pub inline fn total(hand: Cards) -> Int { Int(running_total(hand).odd >> 56) }
+// Returns the number of cards at or below each even rank, and each odd one.
+inline fn running_total(hand: Cards) -> (u64, u64) {
+  odd = (hand >> 4) & low_halves
+  through_odd = ((hand & low_halves) + odd) *% one_in_each_byte
+  (through_odd - odd, through_odd)
+}
+
+pub inline fn total(hand: Cards) -> Int { Int(running_total(hand).1 >> 56) }
 
 pub inline fn above_each_rank(hand: Cards) -> Tally {
-  through = running_total(hand)
-  whole = (through.odd >> 56) * one_in_each_byte
-  Tally { even: whole - through.even, odd: whole - through.odd }
+  (even, odd) = running_total(hand)
+  whole = (odd >> 56) * one_in_each_byte
+  tally(whole - even, whole - odd)
 }
 
 pub inline fn below_each_rank(hand: Cards) -> Tally {
-  through = running_total(hand)
-  Tally { even: through.odd <<% 8, odd: through.even }
+  (even, odd) = running_total(hand)
+  tally(odd <<% 8, even)
 }
 
 // Takes the higher hand's `above_each_rank`, and the lower hand's `below_each_rank`.
 pub inline fn most_pairs(higher: Tally, lower: Tally) -> Int {
-  even = (higher.even + lower.even).le_bytes()
-  odd = (higher.odd + lower.odd).le_bytes()
   var least = u8(255)
-  for lane in 0..8 { least = min(least, min(even[lane], odd[lane])) }
+
+  // Two full hands have 224 cards, so no sum wraps.
+  for lane in 0..cards.max_ranks { least = min(least, higher[lane] +% lower[lane]) }
   least
 }

@@ -78,7 +78,7 @@ pub inline fn Tempo.opponent(self, hand: Cards) -> Opponent {
 // Returns the stoppers less the threats, for a player who has just made this play, or passed, and
 // has this hand left. At 0 or above that player is sure to win. Below 0, it's only a guess at how
 // close they are.
-pub fn Tempo.margin(self, hand: Cards, played: Play?, opponent: Opponent) -> Int {
+pub simd fn Tempo.margin(self, hand: Cards, played: Play?, opponent: Opponent) -> Int {
   var threats = opponent.override_count, single_on_table: Cards = 0
   match played {
     none => threats += 1
@@ -109,11 +109,16 @@ inline fn Tempo.is_beatable(self, play: Play, opponent: Opponent) -> Bool {
 // Returns the run that leaves the least clutter, if any is worth a turn.
 inline fn Tempo.tidiest_run(self, hand: Cards) -> Play? {
   var best: Play? = none, least = clutter(hand) - 2
-  for shape in @runs {
-    cards.each_rank(@rules.starts(@rules.shapes[shape], hand), rank => {
-      run = Play { shape, rank }
-      left = clutter(hand - @rules.cards_of(run))
-      if left < least { (best, least) = (run, left) }
+  var missing: Cards = u64.max_value()
+  for index in @runs {
+    // If the hand lacks a run, it lacks the longer ones that follow it in the rules.
+    shape = @rules.shapes[index]
+    if shape.pattern & missing == missing { continue }
+    starts = @rules.starts(shape, hand)
+    if starts == 0 { missing = shape.pattern }
+    cards.each_rank(starts, rank => {
+      left = clutter(hand - (shape.pattern << (4 * rank)))
+      if left < least { (best, least) = (Play { shape: index, rank }, left) }
     })
   }
 
