@@ -35,14 +35,16 @@ test "it prints the winning plays, an answer to each reply, and a line" with sce
       Ann: single 8
       Bob: single Q
       Ann: pass (necessary)
+      Bob: straight 8 9 10
+      Ann: pass
       Bob: single 5
-      Ann: single 9
-      Bob: single 10
       Ann: single 2
       Bob: pass
       Ann: pair 9 9
       Bob: pass
-      Ann: straight 4 5 6 (out)
+      Ann: straight 4 5 6
+      Bob: pass
+      Ann: single 9 (out)
 
     """
   with_deal(patience, () => { expect run_command("in") == CommandResult { stdout } })

@@ -1,5 +1,6 @@
 // Finds who wins a position when both players do their best.
 import ./game { Move, Position }
+import ./matching
 import ./memo { Essence, Memo }
 import ./outline { Bonds }
 import ./rules { Rules }
@@ -80,10 +81,14 @@ inline fn margin_of(tempo: Tempo, next: Position, opponent: Opponent) -> Int {
   if next.is_over() { 0 } else { tempo.margin(next.waiter, next.on_table, opponent) }
 }
 
-// Among moves with the same margin, low plays come first, then a pass, and then overriding plays.
+// A play is better if it's low, sheds many cards and doesn't spend an override. A pass ranks just
+// below the highest ordinary play. The weights were tuned on random deals, and don't change who
+// wins.
 inline fn promise(rules: Rules, move: Move, margin: Int) -> Int {
-  :play(play) = move else return 64 * margin - 16
-  64 * margin - play.rank - if rules.shapes[play.shape].tier > 0 { 17 } else { 0 }
+  :play(play) = move else return 8 * margin - 16
+  shape = rules.shapes[play.shape]
+  extra_cards = matching.total(shape.pattern) - 1
+  8 * margin + 2 * extra_cards - play.rank - if shape.tier > 0 { 17 } else { 0 }
 }
 
 inline fn Solver.take_most_promising(edit self, first: Size) -> Move? {
