@@ -18,10 +18,42 @@ expect_text() {
   grep -qF -- "$2" "$1" || { echo "expected '$2' in $1, but got: $(cat "$1")"; exit 1; }
 }
 
-printf 'ranks: 1 2 3\nallow single: set 1\nhand Ann: 1 3\nhand Bob: 2\n' > in
-expect_exit 0 "$PROGRAM" in
+puzzles=$(dirname "$0")/../puzzles
+
+expect_exit 0 "$PROGRAM" "$puzzles/patience.txt"
+expect_text out 'single Q -> pass (necessary)'
+
+expect_exit 0 "$PROGRAM" - 8 Q 2 < "$puzzles/patience.txt"
+expect_text out 'Bob wins.'
+
+# A whole deal. The limit is far above its usual second, and far below a search with no shortcuts.
+expect_exit 0 timeout 50 "$PROGRAM" "$puzzles/full-deal.txt"
+cat > expected <<'END'
+Ann wins.
+
+Winning plays:
+  single 3
+  single 4
+  single 6
+  single 9
+  single Q
+  single 2
+  pair 3 3
+  pair K K
+  triple 3 3 3
+  straight 6 7 8 9 10 J
+  straight 6 7 8 9 10 J Q
+
+END
+head -n 15 out | diff expected -
+
+# The fullest hands that fit in a word: seven cards of each of sixteen ranks.
+ranks='a b c d e f g h i j k l m n o p'
+hand="$ranks $ranks $ranks $ranks $ranks $ranks $ranks"
+printf 'ranks: %s\nallow single: set 1\nhand Ann: %s\nhand Bob: %s\n' "$ranks" "$hand" "$hand" > in
+expect_exit 0 timeout 50 "$PROGRAM" in
 expect_text out 'Ann wins.'
-expect_text out 'single 3'
+expect_text out '(out)'
 
 expect_exit 2 "$PROGRAM" missing
 expect_text err 'no such file or folder'

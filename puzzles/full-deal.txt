@@ -1,0 +1,13 @@
+# A whole deal from a deck with two jokers. It takes about a second.
+ranks: 3 4 5 6 7 8 9 10 J Q K A | 2 | joker Joker
+allow single: set 1
+allow pair: set 2
+allow triple: set 3
+allow straight: run 5+
+allow stairs: run 3+ of 2
+allow plane: run 2+ of 3
+override bomb: set 4
+override rocket: cards joker Joker
+
+hand Ann: 3 3 3 4 6 7 8 9 9 10 J Q K K 2 2 2
+hand Bob: 4 4 5 5 6 7 7 8 8 8 9 J J Q A 2 Joker
