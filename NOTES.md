@@ -2,7 +2,8 @@
 
 ## Open questions about the spec
 - **How large is a "full ending"?** It's taken to be up to about 17 cards a hand, which is a third
-  of a deck each. Larger hands are accepted, but each further pair of cards triples the time.
+  of a deck each. Larger hands are accepted, but the time grows steeply, and half a deck each is
+  usually out of reach.
 - **What do "the rules" say about a pass?** It's taken that a player may pass whenever there's a
   play to beat, even with one that would beat it, and that the other player then leads anything.
   A puzzle can't choose another rule.
@@ -20,3 +21,15 @@
 6. The winning plays that are listed are all of them, including a pass.
 
 ## Other rules
+- Cards that make two combinations count as whichever their player names. A move or a `table:` line
+  that could be either is refused without the name.
+- Two allowed combinations can't share a size and form, and nor can two overrides. An allowed one and
+  an override can.
+- Ranks, combinations and `pass` can't share a name. A name can't contain `#`, and a combination's or
+  a player's can't contain `:`.
+- An override can be led.
+- There's no deck, so the hands and the table aren't checked against one. A hand can't start empty.
+- Only one winning play is followed up: one that goes out if there is one, and otherwise the first
+  that the search finds. It isn't always the quickest win, and the loser's moves in the sample line
+  aren't always the longest defense.
+- If the moves on the command line end the game, only the winner is printed.
