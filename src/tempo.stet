@@ -10,8 +10,8 @@
 // opponent plays, a threat is spent. The player answers with the lowest single that beats the play,
 // which spends at most one stopper, or else passes, which gives that threat back. On lead, the
 // player plays anything that isn't a stopper, and when only stoppers are left, there's a loose card
-// waiting for each of them. So the opponent never gets down to one loose card with a threat to
-// spare.
+// waiting for each of them. So while the opponent can still play, they have two loose cards or
+// more, and can't go out.
 //
 // Splitting a high set makes stoppers, and breaking up a low one makes threats, so several
 // divisions are tried. Threats may be overcounted and stoppers undercounted, but never the reverse.
