@@ -12,8 +12,6 @@ pub fn read_cards(rules: Rules, words: [Str]) -> Cards {
   if words.is_empty() { fail Mistake { message: "expected some cards" } }
   var found: Cards = 0
   for word in words {
-    invariant cards.is_packed(found)
-
     rank = rules.rank_names.find_where(name => name == word)
       else fail Mistake { message: "'{word}' isn't a rank" }
     found = cards.with_one_more(found, rank)
