@@ -1,0 +1,92 @@
+// The rules' shapes, laid out for the search, which lists the plays of millions of hands.
+import ./cards { Cards, Copies, Rank, Ranks, RunLength }
+import ./matching
+import ./rules { Rules }
+
+// A shape, with what the search needs to know about it.
+pub data Kind {
+  shape: Size,
+  tier: Size,
+  pattern: Cards,
+  copies: Copies,  // These two are 1 for named cards.
+  length: RunLength,
+  named: Cards,     // The cards at their real ranks, or 0 for a set or a run.
+  size: u8,         // How many cards it has.
+  wider: Size = 0,  // In a Ladder, where the next number of copies begins.
+}
+
+pub inline fn Kind.is_set(self) -> Bool { @length == 1 and @named == 0 }
+pub inline fn Kind.cards_at(self, rank: Rank) -> Cards { @pattern <<% (4 * rank) }
+
+// Sets and runs in order of their copies and then their length, so that each run is found by a
+// shift from the last, and a run that's missing rules out the longer ones.
+pub type Ladder { joins: Ranks, runs: List<Kind>, named: List<Kind> }
+
+fn Ladder.new(joins: Ranks, kinds: [Kind]) -> Ladder {
+  var runs = kinds.filter(kind => kind.named == 0).sorted_by(kind => (kind.copies, kind.length))
+  for index in 0..runs.size {
+    copies = runs[index].copies
+    runs[index].wider = runs.partition_point(kind => kind.copies <= copies)
+  }
+
+  Ladder { joins, runs, named: kinds.filter(kind => kind.named != 0) }
+}
+
+// Visits each kind that the hand can make, with the ranks at which it can.
+pub inline fn Ladder.each_held(self, hand: Cards, visit: fn(Kind, Ranks)) {
+  var index = 0
+  while index < @runs.size {
+    end = @runs[index].wider
+    var starts = cards.ranks_with(hand, @runs[index].copies), length = 1
+    joined = starts & @joins
+    while index < end {
+      kind = @runs[index]
+      while length < kind.length { (starts, length) = (joined & (starts >> 4), length + 1) }
+      if starts == 0 { break }
+      visit(kind, starts)
+      index += 1
+    }
+
+    index = end
+  }
+
+  for kind in @named {
+    if cards.holds(hand, kind.named) { visit(kind, cards.one_rank(cards.lowest(kind.named))) }
+  }
+}
+
+pub type Catalog {
+  pub readonly joins: Ranks,
+  pub readonly kinds: List<Kind>,  // In the rules' order.
+  pub readonly all: Ladder,
+  pub readonly overrides: Ladder,
+  pub readonly spanning: Ladder,  // Runs and named cards, which depend on the ranks around them.
+}
+
+pub fn Catalog.new(rules: Rules) -> Catalog {
+  kinds = List.filled_by(rules.shapes.size, index => kind_of(rules, index))
+  Catalog {
+    joins: rules.joins,
+    all: Ladder.new(rules.joins, kinds),
+    overrides: Ladder.new(rules.joins, kinds.filter(kind => kind.tier > 0)),
+    spanning: Ladder.new(rules.joins, kinds.filter(kind => not kind.is_set())),
+    kinds,
+  }
+}
+
+fn kind_of(rules: Rules, index: Size) -> Kind {
+  shape = rules.shapes[index]
+  (copies, length, named) = match shape.form {
+    :run(run_copies, run_length) => (run_copies, run_length, u64(0))
+    :named(pattern, lowest) => (1, 1, pattern << (4 * lowest))
+  }
+
+  size = u8(matching.total(shape.pattern))
+  Kind { shape: index, tier: shape.tier, pattern: shape.pattern, copies, length, named, size }
+}
+
+// Returns the ranks at which the hand could answer a play with a higher one of the same kind.
+pub inline fn Catalog.replies(self, hand: Cards, kind: Kind, rank: Rank) -> Ranks {
+  if kind.named != 0 { return 0 }
+  cards.run_starts(hand, @joins, kind.copies, kind.length) & cards.ranks_above(rank)
+}
