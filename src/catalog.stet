@@ -3,6 +3,9 @@ import ./cards { Cards, Copies, Rank, Ranks, RunLength }
 import ./matching
 import ./rules { Rules }
 
+pub const slot_count = 16
+pub type Slot = Int where 0 <= it < slot_count
+
 // A shape, with what the search needs to know about it.
 pub data Kind {
   shape: Size,
@@ -10,8 +13,10 @@ pub data Kind {
   pattern: Cards,
   copies: Copies,  // These two are 1 for named cards.
   length: RunLength,
-  named: Cards,     // The cards at their real ranks, or 0 for a set or a run.
-  size: u8,         // How many cards it has.
+  named: Cards,  // The cards at their real ranks, or 0 for a set or a run.
+  size: u8,      // How many cards it has.
+  // Ordinary runs are numbered from 1, smallest first, while the numbers last. Others have 0.
+  slot: Slot = 0,
   wider: Size = 0,  // In a Ladder, where the next number of copies begins.
 }
 
@@ -64,7 +69,9 @@ pub type Catalog {
 }
 
 pub fn Catalog.new(rules: Rules) -> Catalog {
-  kinds = List.filled_by(rules.shapes.size, index => kind_of(rules, index))
+  var kinds = List.filled_by(rules.shapes.size, index => kind_of(rules, index))
+  runs = kinds.filter(kind => kind.length > 1 and kind.tier == 0).sorted_by(kind => kind.size)
+  for place, run in runs.first_items(slot_count - 1) { kinds[run.shape].slot = place + 1 }
   Catalog {
     joins: rules.joins,
     all: Ladder.new(rules.joins, kinds),

@@ -8,13 +8,14 @@ import ./cards { Cards }
 const low_halves: u64 = 0x0f0f_0f0f_0f0f_0f0f
 const one_in_each_byte: u64 = 0x0101_0101_0101_0101
 
-// A byte for each even rank, and then one for each odd rank.
+// A byte for each rank.
 pub type Tally = [u8; cards.max_ranks]
 
 inline fn tally(even: u64, odd: u64) -> Tally {
-  var bytes = [u8(0); cards.max_ranks]
-  bytes.store_le64(0, even)
-  bytes.store_le64(8, odd)
+  var halves = [u8(0); cards.max_ranks], bytes = [u8(0); cards.max_ranks]
+  halves.store_le64(0, even)
+  halves.store_le64(8, odd)
+  for rank in 0..cards.max_ranks { bytes[rank] = halves[rank / 2 + 8 * (rank % 2)] }
   bytes
 }
 

@@ -34,6 +34,12 @@ pub fn Game.combinations_in(self, hand: [Int]) -> List<Laid> {
 
 fn copies(ranks: [Int], rank: Int) -> Int { ranks.count(each => each == rank) }
 
+pub fn without(hand: [Int], ranks: [Int]) -> List<Int> {
+  var left = copy hand
+  for rank in ranks { _ = left.remove(left.find(rank) else panic("it isn't held")) }
+  left
+}
+
 fn Game.beats(self, laid: Laid, last: Laid) -> Bool {
   if laid.kind == last.kind { return laid.ranks[0] > last.ranks[0] }
   @kinds[laid.kind].tier > @kinds[last.kind].tier
@@ -44,9 +50,7 @@ pub fn Game.next_states(self, state: State) -> List<State> {
   var states = List<State>()
   for laid in @combinations_in(state.mover) {
     if state.last is some(last) and not @beats(laid, last) { continue }
-    var left = copy state.mover
-    for rank in laid.ranks { _ = left.remove(left.find(rank) else panic("it isn't held")) }
-    states.push(State { mover: state.waiter, waiter: left, last: laid })
+    states.push(State { mover: state.waiter, waiter: without(state.mover, laid.ranks), last: laid })
   }
 
   if state.last is not none {

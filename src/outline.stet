@@ -44,6 +44,12 @@ pub inline fn Bonds.links(self, hand: Cards) -> Ranks {
   links
 }
 
+// Returns the ranks of every run and named combination that the hand holds.
+pub inline fn Bonds.bonded_ranks(self, hand: Cards) -> Ranks {
+  links = @links(hand)
+  links | (links << 4) | @named_ranks(hand)
+}
+
 // Returns the ranks of the named combinations that the hand holds.
 pub inline fn Bonds.named_ranks(self, hand: Cards) -> Ranks {
   var ranks: Ranks = 0
