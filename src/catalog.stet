@@ -66,13 +66,29 @@ pub type Catalog {
   pub readonly all: Ladder,
   pub readonly overrides: Ladder,
   pub readonly spanning: Ladder,  // Runs and named cards, which depend on the ranks around them.
+
+  // These have 1 for each number of cards above one that makes such a set. If a set could be
+  // either, it's taken to override.
+  pub readonly is_ordinary_set: [u8; 16],
+  pub readonly is_overriding_set: [u8; 16],
+  smallest_overriding_set: Copies?,
 }
 
 pub fn Catalog.new(rules: Rules) -> Catalog {
   var kinds = List.filled_by(rules.shapes.size, index => kind_of(rules, index))
   runs = kinds.filter(kind => kind.length > 1 and kind.tier == 0).sorted_by(kind => kind.size)
   for place, run in runs.first_items(slot_count - 1) { kinds[run.shape].slot = place + 1 }
+  var is_ordinary_set = [u8(0); 16], is_overriding_set = [u8(0); 16]
+  for kind in kinds.filter(kind => kind.is_set() and kind.copies > 1) {
+    if kind.tier > 0 { is_overriding_set[kind.copies] = 1 }
+    is_ordinary_set[kind.copies] = 1 - is_overriding_set[kind.copies]
+  }
+
+  overriding_sets = kinds.filter(kind => kind.is_set() and kind.tier > 0)
   Catalog {
+    is_ordinary_set,
+    is_overriding_set,
+    smallest_overriding_set: overriding_sets.map(kind => kind.copies).min(),
     joins: rules.joins,
     all: Ladder.new(rules.joins, kinds),
     overrides: Ladder.new(rules.joins, kinds.filter(kind => kind.tier > 0)),
@@ -96,4 +112,16 @@ fn kind_of(rules: Rules, index: Size) -> Kind {
 pub inline fn Catalog.replies(self, hand: Cards, kind: Kind, rank: Rank) -> Ranks {
   if kind.named != 0 { return 0 }
   cards.run_starts(hand, @joins, kind.copies, kind.length) & cards.ranks_above(rank)
+}
+
+// Returns the most sets that override which the hand could play.
+pub inline fn Catalog.overriding_sets(self, hand: Cards) -> Int {
+  copies = @smallest_overriding_set else return 0
+  var count = cards.ranks_with(hand, copies).count_ones(), needed = 2 * copies
+  while needed <= cards.max_copies {
+    count += cards.ranks_with(hand, needed).count_ones()
+    needed += copies
+  }
+
+  count
 }

@@ -70,6 +70,10 @@ pub inline fn Splitter.find(edit self, bonded: Cards) -> Size {
   place
 }
 
+pub inline fn Splitter.find_for_hand(edit self, hand: Cards) -> Size {
+  @find(cards.only(hand, @bonds.bonded_ranks(hand)))
+}
+
 // Each rank that's held counts 2, and a lone card counts 1 more.
 pub inline fn clutter(hand: Cards) -> Int {
   3 * cards.ranks_with(hand, 1).count_ones() - cards.ranks_with(hand, 2).count_ones()

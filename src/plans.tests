@@ -1,0 +1,81 @@
+import random
+import ./game { Position }
+import ./model { State }
+import ./puzzle
+import ./rules { Rules }
+
+// Says whether the player to move is counted as sure to win.
+fn is_sure(rules: Rules, position: Position) -> Bool {
+  var splitter = Splitter.new(rules, 4), plans = Plans.new()
+  own = splitter.find_for_hand(position.mover)
+  plans.draw_up(splitter.catalog, position.mover, splitter.cache[own])
+  other = splitter.find_for_hand(position.waiter)
+  challenge = match position.on_table {
+    some(play) => Challenge.new(splitter.catalog.kinds[play.shape], play.rank)
+    none => after_pass
+  }
+
+  plans.win_against(Rival.new(splitter, position.waiter, splitter.cache[other]), challenge)
+}
+
+fn ann_is_sure(ann: Str, bob: Str, on_table: Str = "") -> Bool {
+  ending = puzzle.parse("""
+    ranks: 1 2 3 4 5 6 7 8 9
+    allow single: set 1
+    allow pair: set 2
+    allow straight: run 4
+    override bomb: set 3
+    hand Ann: {ann}
+    hand Bob: {bob}
+    {if on_table.is_empty() { "" } else { "table:" }} {on_table}
+    """)
+  is_sure(ending.rules, ending.start)
+}
+
+test "a single on the table is stopped, or costs the lead" {
+  expect ann_is_sure("1 9", "2", on_table: "8") and not ann_is_sure("1 9", "2", on_table: "9")
+}
+
+test "a higher pair covers a lower one, unless the rival could go out" {
+  expect ann_is_sure("1 2 2 9 9", "3 5 5") and not ann_is_sure("1 2 2 9 9", "5 5")
+}
+
+test "a pair that follows a tie with a lower one can't also cover it" {
+  expect not ann_is_sure("1 1 2 9 9", "5 5 6", on_table: "1 1")
+}
+
+test "an override stops a play, but not the rival's last" {
+  expect ann_is_sure("1 2 3 3 3", "4 4 9") and not ann_is_sure("1 2 3 3 3", "9 9")
+}
+
+test "a run that can't be beaten takes the lead" {
+  expect ann_is_sure("1 5 6 7 8", "9", on_table: "1 2 3 4")
+  expect not ann_is_sure("1 5 6 7 8", "9", on_table: "5 6 7 8")
+}
+
+test "the fullest hands don't overflow a lane" (mover: [u8; 8], waiter: [u8; 8], are_full: Bool) {
+  rules = model.Game { rank_count: 16, breaks: [], kinds: [model.Kind {}] }.rules()
+  floor: u64 = if are_full { 0x6666_6666_6666_6666 } else { 0x0000_0001_1000_0000 }
+  planner = (mover.load_le64(0) | floor) & ~cards.all_ranks
+  rival = (waiter.load_le64(0) | floor) & ~cards.all_ranks
+  low = cards.one_card(cards.lowest(planner))
+  targets = rival - cards.one_card(cards.lowest(rival))
+  stoppers = matching.most_pairs(above_each_rank(planner), below_each_rank(targets))
+  threats = matching.most_pairs(above_each_rank(rival), below_each_rank(planner))
+  threats_but_lowest = matching.most_pairs(above_each_rank(rival), below_each_rank(planner - low))
+  expect is_sure(rules, Position { mover: planner, waiter: rival })
+    == (stoppers >= threats or min(stoppers, matching.total(planner) - 1) >= threats_but_lowest)
+}
+
+test "whoever is counted as sure of a win does win in the model" (seed: u64) {
+  var rng = random.new(seed), known = Map<State, Bool>()
+  invented = model.invent(edit rng)
+  rules = invented.rules()
+  for _ in 0..3 {
+    _ = invented.mover_wins(invented.deal(edit rng, 7), edit known)
+  }
+
+  for state, mover_wins in known {
+    if not mover_wins { expect not is_sure(rules, state.position()) }
+  }
+}
