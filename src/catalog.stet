@@ -71,7 +71,11 @@ pub type Catalog {
   // either, it's taken to override.
   pub readonly is_ordinary_set: [u8; 16],
   pub readonly is_overriding_set: [u8; 16],
-  smallest_overriding_set: Copies?,
+
+  // For each number of cards of one rank, the most sets that override which they could make, and
+  // how many of them are too few for any set but the ordinary single.
+  pub readonly overriding_sets: [u8; 16],
+  pub readonly singles: [u8; 16],
 }
 
 pub fn Catalog.new(rules: Rules) -> Catalog {
@@ -84,11 +88,19 @@ pub fn Catalog.new(rules: Rules) -> Catalog {
     is_ordinary_set[kind.copies] = 1 - is_overriding_set[kind.copies]
   }
 
-  overriding_sets = kinds.filter(kind => kind.is_set() and kind.tier > 0)
+  sets = kinds.filter(kind => kind.is_set() and (kind.copies > 1 or kind.tier > 0))
+  var overriding_sets = [u8(0); 16], singles = [u8(0); 16]
+  for count in 0..=cards.max_copies {
+    overriding = sets.filter(kind => kind.tier > 0).map(kind => count / kind.copies)
+    overriding_sets[count] = u8(overriding.max() else 0)
+    singles[count] = if sets.any(kind => kind.copies <= count) { 0 } else { u8(count) }
+  }
+
   Catalog {
     is_ordinary_set,
     is_overriding_set,
-    smallest_overriding_set: overriding_sets.map(kind => kind.copies).min(),
+    overriding_sets,
+    singles,
     joins: rules.joins,
     all: Ladder.new(rules.joins, kinds),
     overrides: Ladder.new(rules.joins, kinds.filter(kind => kind.tier > 0)),
@@ -112,16 +124,4 @@ fn kind_of(rules: Rules, index: Size) -> Kind {
 pub inline fn Catalog.replies(self, hand: Cards, kind: Kind, rank: Rank) -> Ranks {
   if kind.named != 0 { return 0 }
   cards.run_starts(hand, @joins, kind.copies, kind.length) & cards.ranks_above(rank)
-}
-
-// Returns the most sets that override which the hand could play.
-pub inline fn Catalog.overriding_sets(self, hand: Cards) -> Int {
-  copies = @smallest_overriding_set else return 0
-  var count = cards.ranks_with(hand, copies).count_ones(), needed = 2 * copies
-  while needed <= cards.max_copies {
-    count += cards.ranks_with(hand, needed).count_ones()
-    needed += copies
-  }
-
-  count
 }

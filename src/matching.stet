@@ -47,3 +47,6 @@ pub inline fn most_pairs(higher: Tally, lower: Tally) -> Int {
   for lane in 0..cards.max_ranks { least = min(least, higher[lane] +% lower[lane]) }
   least
 }
+
+// Returns the four bits of each rank.
+pub inline fn each_digit(word: u64) -> Tally { tally(word & low_halves, (word >> 4) & low_halves) }

@@ -1,8 +1,10 @@
 import random
+import ./game { Position }
 import ./model { State }
 import ./puzzle
+import ./rules { Rules }
 
-fn essence_of(mover: Str, waiter: Str) -> Essence {
+fn led(mover: Str, waiter: Str) -> Essence {
   ending = puzzle.parse("""
     ranks: 1 2 3 4 5 6 7 8 9
     allow single: set 1
@@ -11,48 +13,59 @@ fn essence_of(mover: Str, waiter: Str) -> Essence {
     hand Ann: {mover}
     hand Bob: {waiter}
     """)
-  Essence.new(ending.rules, Bonds.new(ending.rules), ending.start)
+  essence_at(ending.rules, ending.start)
+}
+
+fn essence_at(rules: Rules, position: Position) -> Essence {
+  var splitter = Splitter.new(rules, 4)
+  move = batch.all_moves(splitter.catalog)[batch.move_id(position.on_table)]
+  essence_of(edit splitter, position.mover, position.waiter, move)
 }
 
 test "only the gaps that matter tell positions apart" {
-  expect essence_of("1 2 8", "5") == essence_of("2 4 6", "5")
-  expect essence_of("1 2 3", "5") != essence_of("1 2 4", "5")
-  expect essence_of("7 9", "5") != essence_of("6 9", "5")
-  expect essence_of("7 8 8 9", "5") != essence_of("6 7 7 8", "5")
+  expect led("1 2 8", "5") == led("2 4 6", "5")
+  expect led("1 2 3", "5") != led("1 2 4", "5")
+  expect led("7 9", "5") != led("6 9", "5")
+  expect led("7 8 8 9", "5") != led("6 7 7 8", "5")
+  expect led("5", "7 9") != led("5", "6 9")
 }
 
-test "a win carries over to higher cards, and a loss to lower ones" {
+test "the order of the mover's own sets doesn't matter" {
+  expect led("1 1 3 8", "5") == led("1 3 3 8", "5")
+}
+
+test "a loss carries over to lower cards, and not to higher ones" {
   var memo = Memo.new(16)
-  memo.record(essence_of("1 6", "3 5"), true, 1)
-  memo.record(essence_of("1 4", "3 5"), false, 1)
-  expect memo.mover_wins(essence_of("4 6", "3 5")) == true
-  expect memo.mover_wins(essence_of("1 3", "3 5")) == false
-  expect memo.mover_wins(essence_of("1 5", "3 5")) is none
+  memo.record_loss(led("1 4", "3 5"), 1)
+  expect memo.is_lost(led("1 4", "3 5")) and memo.is_lost(led("1 3", "3 5"))
+  expect not memo.is_lost(led("1 5", "3 5")) and not memo.is_lost(led("4 6", "3 5"))
 }
 
 test "a full memo stays at its limit" {
   var memo = Memo.new(2048)
   for n in 1..10_000 {
-    key = Key { mover: u64(n), waiter: 1, named: 0, trick: 0 }
-    memo.record(Essence { key, heights: [0; 16] }, true, 1)
-    expect memo.mover_wins(Essence { key, heights: [0; 16] }) == true
+    entry = Entry { mover: u64(n), waiter: 1, heights: [0; 16] }
+    essence = Essence { entry, tag: u32.wrap(mix(u64(n))) }
+    memo.record_loss(essence, 1)
+    expect memo.is_lost(essence)
   }
 
-  expect memo.slots.size == 2048
+  expect memo.entries.size == 2048
 }
 
 test "whatever the memo recalls, the model agrees" (seed: u64) {
   var rng = random.new(seed), known = Map<State, Bool>(), memo = Memo.new(1 << 12)
   invented = model.invent(edit rng)
   rules = invented.rules()
-  bonds = Bonds.new(rules)
   for _ in 0..4 {
     _ = invented.mover_wins(invented.deal(edit rng, 6), edit known)
   }
 
   for state, wins in known {
-    essence = Essence.new(rules, bonds, state.position())
-    if memo.mover_wins(essence) is some(recalled) { expect recalled == wins }
-    memo.record(essence, wins, 1)
+    if not wins { memo.record_loss(essence_at(rules, state.position()), 1) }
+  }
+
+  for state, wins in known {
+    if wins { expect not memo.is_lost(essence_at(rules, state.position())) }
   }
 }

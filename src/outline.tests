@@ -7,15 +7,33 @@ fn runs_of_three() -> Bonds {
   Bonds.new(Rules { rank_names: [], joins: cards.all_ranks, shapes })
 }
 
+fn outline_of(bonds: Bonds, hand: Cards) -> Outline { bonds.outline(bonds.mark(hand)) }
+
+// Removes one gap at a time.
+fn plain_close_gaps(marked: u64) -> u64 {
+  var word = marked
+  for rank in reverse 0..16 {
+    if cards.count(word, rank) == 0 { word = remove_gap(word, rank) }
+  }
+
+  word
+}
+
+test "the gaps go all at once as they would one by one" (counts: [u8; 8], gaps: [u8; 8]) {
+  held = cards.ranks_with(counts.load_le64(0), 1) & ~gaps.load_le64(0)
+  marked = counts.load_le64(0) & whole_digits(held)
+  expect close_gaps(marked) == plain_close_gaps(marked)
+}
+
 test "gaps are removed, whatever their size" {
   bonds = runs_of_three()
-  expect bonds.outline(0x3000_0020_0100) == 0x321 and bonds.outline(0x3021) == 0x321
-  expect bonds.outline(0x7000_0000_0000_0000) == 0x7
+  expect outline_of(bonds, 0x3000_0020_0100) == 0x321 and outline_of(bonds, 0x3021) == 0x321
+  expect outline_of(bonds, 0x7000_0000_0000_0000) == 0x7
   expect close_gaps(0x1111_1111_1111_1111) == 0x1111_1111_1111_1111
 }
 
 test "a run keeps its links, and its new neighbors get none" {
-  expect runs_of_three().outline(0x10_1110_0100) == 0x1_1991
+  expect outline_of(runs_of_three(), 0x10_1110_0100) == 0x1_1991
 }
 
 test "an outline has the same sets and runs as its hand" (seed: u64) {
@@ -26,7 +44,7 @@ test "an outline has the same sets and runs as its hand" (seed: u64) {
     hand = invented.deal(edit rng, 20).mover
     var held = copy hand
     held.dedup()
-    outline = bonds.outline(model.packed(hand))
+    outline = close_gaps(model.packed(hand) | bonds.links(model.packed(hand)))
     for index, kind in invented.kinds {
       if not kind.named.is_empty() { continue }
       var starts = List<Int>()

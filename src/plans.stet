@@ -7,17 +7,16 @@
 // - An override stops any ordinary play, as long as the rival must make another one after it.
 // - A higher pair covers a pair that's been beaten, so the lead isn't lost. That needs the rival to
 //   have a loose card, or they might go out with their pair.
-//
-// A hand has at most 112 cards. Each number in a lane is at most the sum of two counts of cards,
-// plus 2, so nothing there wraps.
 import masks
-import ./cards { Cards, Copies, Rank, Ranks }
-import ./catalog { Catalog, Kind }
-import ./matching { Tally, above_each_rank, below_each_rank }
-import ./splits { Splits, Splitter, runs_listed, ways_kept }
+import ./batch { Batch }
+import ./cards { Cards, Rank }
+import ./catalog { Catalog }
+import ./lanes { Row, at, row }
+import ./matching
+import ./splits { Splits, Total, runs_listed, ways_kept }
 
 const plan_count = 16
-const most_cards = cards.max_ranks * cards.max_copies
+const most_cards: u8 = cards.max_ranks * cards.max_copies
 
 // A number for each plan.
 type Lanes = [u8; plan_count]
@@ -25,42 +24,17 @@ type Lanes = [u8; plan_count]
 // The top rank stands in for a play that a plan lacks, since nothing is above it.
 const top_rank: u8 = cards.max_ranks - 1
 
-// Which sets each plan splits into singles, with a bit for each set from the highest down. A hand
-// with runs has four plans for each way of taking those out.
-const splits_with_runs: Lanes = [0, 0, 0, 0, 1, 1, 1, 1, 3, 3, 3, 3, 7, 7, 7, 7]
-const splits_without_runs: Lanes = [0, 1, 3, 7, 15, 31, 63, 127, 255, 2, 4, 5, 6, 11, 13, 14]
+// How many sets each plan splits into singles, from the highest down. A hand with runs has four
+// plans for each way of taking those out.
+const splits_with_runs: Lanes = [0, 0, 0, 0, 1, 1, 1, 1, 2, 2, 2, 2, 3, 3, 3, 3]
+const splits_without_runs: Lanes = [0, 1, 2, 3, 4, 5, 6, 7, 8, 9, 10, 11, 12, 13, 14, 16]
 
-// What a hand could do to the other player's plans.
-pub data Rival {
-  hand: Cards,
-  singles: Tally,  // All of its cards, above each rank.
-  pairs: Tally,    // Its pairs, above each rank.
-  loose: Tally,    // Its loose cards, below each rank.
-  top_runs: [u8; catalog.slot_count],
-  overrides: Int,
-  fewest_plays: Int,
-}
+// This is more than any plan splits.
+const never_split: u8 = 31
 
-pub inline fn Rival.new(splitter: Splitter, hand: Cards, splits: Splits) -> Rival {
-  free = hand - splits.bonded
-  var loose = below_each_rank(splitter.singles_in(free))
-  for rank in 0..cards.max_ranks { loose[rank] +%= splits.fewest_singles[rank] }
-  Rival {
-    hand,
-    singles: above_each_rank(hand),
-    pairs: above_each_rank((hand >> 1) & 0x3333_3333_3333_3333),
-    loose,
-    top_runs: splits.top_runs,
-    overrides: splitter.catalog.overriding_sets(hand) + Int(splits.most_overrides),
-    fewest_plays: cards.ranks_with(free, 1).count_ones() + Int(splits.fewest_plays),
-  }
-}
-
-// How many of each plan's singles are above a rank, and how many but the lowest are below it.
-data SinglesRow { above: Lanes = [0; plan_count], below: Lanes = [0; plan_count], rank: Rank = 0 }
-
-// An ordinary set that isn't one of the three highest pairs. `planned` is 1 in the plans with it.
-data SetRow { planned: Lanes, copies: Copies, rank: Rank }
+// The ordinary sets of one rank that aren't among a plan's three highest pairs, as each plan's
+// number of cards there, or 0.
+data SetRow { copies: Lanes = [0; plan_count], rank: u8 = 0 }
 
 // The three highest pairs of each plan, from the lowest up.
 data Pairs { first: Lanes, second: Lanes, third: Lanes, count: Lanes, top: Lanes }
@@ -68,244 +42,272 @@ data Pairs { first: Lanes, second: Lanes, third: Lanes, count: Lanes, top: Lanes
 const zeros: Lanes = [0; plan_count]
 const absent: Lanes = [top_rank; plan_count]
 
+type RowCount = Int where 0 <= it <= cards.max_ranks
+
 pub type Plans {
-  singles_rows: [SinglesRow; cards.max_ranks] = [SinglesRow {}; cards.max_ranks],
-  row_count: Int where 0 <= it <= cards.max_ranks = 0,
+  // The ranks that are held, from the highest down, and how many singles are above each. One more
+  // row has all of the singles.
+  ranks: [u8; cards.max_ranks] = [0; cards.max_ranks],
+  rank_count: RowCount = 0,
+  singles_above: [Lanes; cards.max_ranks + 1] = [zeros; cards.max_ranks + 1],
   single_count: Lanes = zeros,
   lowest_single: Lanes = absent,
   pairs: Pairs = Pairs { first: absent, second: absent, third: absent, count: zeros, top: zeros },
-  set_rows: List<SetRow> = [],
+  set_rows: [SetRow; cards.max_ranks] = [SetRow {}; cards.max_ranks],
+  set_row_count: RowCount = 0,
   runs: [Lanes; runs_listed] = [zeros; runs_listed],  // As in a Way.
-  has_runs: Bool = false,
   unlisted: Lanes = zeros,
   overrides: Lanes = zeros,
 }
 
 pub fn Plans.new() -> Plans { Plans {} }
 
-inline fn by_way(value: fn(Int) -> u64) -> Lanes {
-  var bytes = zeros, lanes = zeros
-  bytes.store_le64(0, value(0) | (value(1) <<% 8) | (value(2) <<% 16) | (value(3) <<% 24))
-  for plan in 0..plan_count { lanes[plan] = bytes[plan % ways_kept] }
-  lanes
+// Takes a row with sixteen bytes for each way, and gives each plan its way's byte at that place.
+inline fn by_way(ways: Row, place: Int) -> Lanes {
+  var picked = zeros
+  for plan in 0..plan_count {
+    picked[plan] = ways[Int((u8(lanes.width * (plan % ways_kept)) +% u8.wrap(place)) & 63)]
+  }
+
+  picked
 }
 
 // Replaces the plans with those for this hand.
-pub inline fn Plans.draw_up(edit self, catalog: Catalog, hand: Cards, splits: Splits) {
-  ways = splits.ways
-  var overrides = zeros, splitting = splits_without_runs
-  @has_runs = splits.bonded != 0
-  @unlisted = zeros
-  if @has_runs {
-    splitting = splits_with_runs
-    overrides = by_way(way => ways[way].overrides)
-    @unlisted = by_way(way => ways[way].unlisted)
-    for row in 0..runs_listed { @runs[row] = by_way(way => ways[way].runs[row]) }
+pub inline fn Plans.draw_up(edit self, catalog: Catalog, hand: Cards, found: Splits) {
+  free = matching.each_digit(hand - found.bonded)
+  packed = row(lane => found.ways[(lane & 48) + lane % lanes.width / 2])
+  counts = row(lane => {
+    free[lane % lanes.width] | if lane % 2 == 0 { packed[lane] & 15 } else { packed[lane] >> 4 }
+  })
+
+  // Each rank's count, plus 8 times the number of splits that make singles of its cards.
+  is_set = row(lane => catalog.is_ordinary_set[Int(counts[lane] & 15)])
+  is_override = row(lane => catalog.is_overriding_set[Int(counts[lane] & 15)])
+  sets_above = lanes.total_above(is_set)
+  groups = row(lane => {
+    needed = if is_set[lane] != 0 { sets_above[lane] +% 1 } else { 0 }
+    counts[lane] | if is_override[lane] != 0 { never_split << 3 } else { needed <<% 3 }
+  })
+
+  // A group is split in a plan if it's no more than this.
+  var limits = if found.bonded == 0 { splits_without_runs } else { splits_with_runs }
+  for plan in 0..plan_count { limits[plan] = (limits[plan] <<% 3) | 7 }
+  @list_singles(hand, groups, limits)
+  @list_sets(hand, groups, limits)
+
+  overriding_sets = lanes.total(is_override)
+  @overrides =
+    by_way(row(lane => found.ways[lane] +% overriding_sets[lane]), splits.overrides_place)
+  @unlisted = by_way(found.ways, splits.unlisted_place)
+  for index in 0..runs_listed { @runs[index] = by_way(found.ways, splits.runs_place + index) }
+}
+
+inline fn each_rank_down(ranks: cards.Ranks, visit: fn(Rank)) {
+  var remaining = ranks
+  while remaining != 0 {
+    bit = 63 - remaining.leading_zeros()
+    visit(bit >> 2)
+    remaining ^= u64(1) << bit
   }
+}
 
-  var singles = zeros, lowest = absent, next_set = [u8(1); plan_count]
-  var first = absent, second = absent, third = absent, pair_count = zeros, top_pair = zeros
-  var ranks = cards.ranks_with(hand, 1), row_count = 0, set_count = 0
-  free = hand - splits.bonded
-  @set_rows.clear()
-  while ranks != 0 {
-    rank = cards.highest(ranks)
-    ranks ^= cards.one_rank(rank)
-    held = by_way(way => u64(cards.count(free | ways[way].rest, rank)))
-    copies = cards.count(hand, rank)
-    var here = copy held
-    if copies > 1 {
-      var whole = zeros
-      for plan in 0..plan_count {
-        is_override = catalog.is_overriding_set[Int(held[plan] & 15)] != 0
-        is_set = catalog.is_ordinary_set[Int(held[plan] & 15)] != 0
-        is_whole = is_set & (splitting[plan] & next_set[plan] == 0)
-        overrides[plan] +%= u8(is_override)
-        next_set[plan] = if is_set { next_set[plan] +% next_set[plan] } else { next_set[plan] }
-        here[plan] = if is_whole | is_override { 0 } else { held[plan] }
-        whole[plan] = if is_whole { held[plan] } else { 0 }
-      }
-
-      for plan in 0..plan_count {
-        is_pair = (whole[plan] == 2) & (pair_count[plan] < 3)
-        third[plan] = if is_pair { second[plan] } else { third[plan] }
-        second[plan] = if is_pair { first[plan] } else { second[plan] }
-        first[plan] = if is_pair { u8(rank) } else { first[plan] }
-        top_pair[plan] = max(top_pair[plan], if is_pair { u8(rank) } else { 0 })
-        pair_count[plan] +%= u8(is_pair)
-        whole[plan] = if is_pair { 0 } else { whole[plan] }
-      }
-
-      set_count += 1
-      if copies > 2 or set_count > 3 { @add_set_rows(whole, copies, rank) }
-    }
-
-    edit row = @singles_rows[row_count]
-    row.above = singles
-    row.rank = rank
+inline fn Plans.list_singles(edit self, hand: Cards, groups: Row, limits: Lanes) {
+  var singles = zeros, lowest = absent, index = 0
+  each_rank_down(cards.ranks_with(hand, 1), rank => {
+    group = by_way(groups, rank)
     for plan in 0..plan_count {
-      singles[plan] +%= here[plan]
-      lowest[plan] = if here[plan] > 0 { u8(rank) } else { lowest[plan] }
+      here = if group[plan] <= limits[plan] { group[plan] & 7 } else { 0 }
+      singles[plan] +%= here
+      lowest[plan] = if here == 0 { lowest[plan] } else { u8(rank) }
     }
 
-    row.below = singles
-    row_count += 1
-  }
+    @ranks[index] = u8(rank)
+    index += 1
+    @singles_above[index] = singles
+  })
 
-  // Until now, `below` has counted the singles that aren't below the rank.
-  for edit row in @singles_rows[..row_count] {
-    for plan in 0..plan_count {
-      row.below[plan] = (singles[plan] -% row.below[plan]).saturating_sub(1)
-    }
-  }
-
-  @row_count = row_count
+  @rank_count = index
   @single_count = singles
   @lowest_single = lowest
-  @pairs = Pairs { first, second, third, count: pair_count, top: top_pair }
-  @overrides = overrides
 }
 
-inline fn Plans.add_set_rows(edit self, whole: Lanes, most: Int, rank: Rank) {
-  for copies in 2..=most {
-    var planned = zeros
-    for plan in 0..plan_count { planned[plan] = u8(whole[plan] == u8(copies)) }
-    if any(plan => planned[plan] != 0) { @set_rows.push(SetRow { planned, copies, rank }) }
-  }
+inline fn Plans.list_sets(edit self, hand: Cards, groups: Row, limits: Lanes) {
+  var first = absent, second = absent, third = absent, count = zeros, top = zeros
+  var seen = 0, kept = 0
+  each_rank_down(cards.ranks_with(hand, 2), rank => {
+    group = by_way(groups, rank)
+    var others = zeros
+    for plan in 0..plan_count {
+      is_whole = (group[plan] > limits[plan]) & (group[plan] < never_split << 3)
+      is_pair = is_whole & (group[plan] & 7 == 2) & (count[plan] < 3)
+      third[plan] = if is_pair { second[plan] } else { third[plan] }
+      second[plan] = if is_pair { first[plan] } else { second[plan] }
+      first[plan] = if is_pair { u8(rank) } else { first[plan] }
+      top[plan] = max(top[plan], if is_pair { u8(rank) } else { 0 })
+      count[plan] +%= u8(is_pair)
+      others[plan] = if is_whole & (not is_pair) { group[plan] & 7 } else { 0 }
+    }
+
+    // A row that can only be empty is overwritten by the next.
+    @set_rows[kept] = SetRow { copies: others, rank: u8(rank) }
+    seen += 1
+    kept += Int((cards.count(hand, rank) > 2) | (seen > 3))
+  })
+
+  @pairs = Pairs { first, second, third, count, top }
+  @set_row_count = kept
 }
 
-inline fn any(holds: fn(masks.Lane16) -> Bool) -> Bool { masks.bitmask_x16(holds) != 0 }
+// The rival has made each move of the batch, and has cards left. Returns a bit for each plan that's
+// then sure to win, so sixteen bits for each move.
+pub inline fn Plans.wins_against(self, catalog: Catalog, rivals: Batch) -> u64 {
+  free_singles = lanes.total_below(row(lane => catalog.singles[Int(rivals.free[lane] & 15)]))
+  loose = row(lane => free_singles[lane] +% rivals.fewest_singles[lane])
+  singles = @count_singles(rivals, loose)
+  pairs = @count_pairs(rivals)
+  (others_beaten, follows) = @count_others(rivals)
+  limits = Limits.new(rivals, loose)
+  played_pair = rivals.fact(:pair)
 
-// The rival's move, in the terms of the count. Each rank is one that changes nothing, unless the
-// move is an ordinary play of that sort.
-pub data Challenge {
-  is_pass: Bool = false,
-  is_override: Bool = false,
-  single: u8 = 255,
-  pair: u8 = 255,
-  run: u8 = 255,  // As in a Way.
-  set_copies: Int = 0,
-  rank: Rank = 0,
-}
-
-pub const after_pass = Challenge { is_pass: true }
-
-pub inline fn Challenge.new(kind: Kind, rank: Rank) -> Challenge {
-  set_copies = if kind.is_set() and kind.tier == 0 { kind.copies } else { 0 }
-  Challenge {
-    is_override: kind.tier > 0,
-    single: if set_copies == 1 { u8(rank) } else { 255 },
-    pair: if set_copies == 2 { u8(rank) } else { 255 },
-    run: if kind.slot > 0 { u8(16 * kind.slot + rank) } else { 255 },
-    set_copies,
-    rank,
-  }
-}
-
-// Says whether some plan is sure to win, now that the rival has made this move and has cards left.
-pub inline fn Plans.win_against(self, rival: Rival, challenge: Challenge) -> Bool {
-  (stoppers, beaten, beaten_but_lowest) = @count_singles(rival, challenge)
-  (others_beaten, follows) = @count_others(rival, challenge)
-
-  // Any move but a pass costs a stopper or the lead, unless a combination can follow it.
-  owed = u8(1 + min(rival.overrides, most_cards))
-  loose = Int(rival.loose[top_rank])
-  is_override = Int(challenge.is_override)
-  plays_to_stop = u8(max(max(rival.fewest_plays - rival.overrides, loose), 1) - is_override)
-  loose_to_stop = u8(max(loose - is_override, 0))
-  pairs = @pairs
-  above_played = if challenge.set_copies == 2 { challenge.pair + 1 } else { 0 }
-  any(plan => {
-    count = pairs.count[plan]
-    (first, second, third) = (pairs.first[plan], pairs.second[plan], pairs.third[plan])
-
-    // How many pairs could be beaten, with and without the lowest.
-    lost_but_lowest = min(min(at(rival.pairs, second), at(rival.pairs, third) +% 1), 2)
-    lost = min(at(rival.pairs, first), lost_but_lowest +% 1)
-
-    // How many of the rival's pairs would go uncovered: the most by which they outnumber the plan's
-    // above some rank. One on the table takes a cover too.
-    from_third = at(rival.pairs, third -% u8(count > 2)) +% u8(third < above_played)
-    from_second = at(rival.pairs, second -% u8(count > 1)) +% u8(second < above_played)
-    over_second = at(rival.pairs, second) +% u8(second < above_played)
-    over_first = at(rival.pairs, first) +% u8(first < above_played)
-    uncovered = max(
-      max(over_first.saturating_sub(count.saturating_sub(1)), from_third),
-      from_second.saturating_sub(count.saturating_sub(2)),
-    )
-    uncovered_but_lowest = max(over_second.saturating_sub(count.saturating_sub(2)), from_third)
+  masks.bitmask_x64(lane => {
+    plan = lane % plan_count
+    pair_follows = @pairs.top[plan] > played_pair[lane]
+    extra = @overrides[plan] +% follows[lane]
+    stoppers = singles.stoppers[lane]
+    threats = limits.owed[lane] +% others_beaten[lane]
 
     // What's kept for last is another combination, the lowest single or the lowest pair.
-    pair_follows = pairs.top[plan] > challenge.pair
-    extra = @overrides[plan] +% follows[plan]
-    all_stoppers = stoppers[plan] +% extra +% u8(pair_follows)
-    but_single =
-      min(stoppers[plan], @single_count[plan].saturating_sub(1)) +% extra +% u8(pair_follows)
-    but_pair = stoppers[plan] +% extra +% u8(pair_follows & (count > 1))
-    threats = owed +% others_beaten[plan]
-    other_last = owed +% others_beaten[plan].saturating_sub(1) +% beaten[plan]
-    single_last = threats +% beaten_but_lowest[plan]
-    pair_last = threats +% beaten[plan]
-    (min(all_stoppers, plays_to_stop) >= other_last +% lost)
-      | (min(but_single, plays_to_stop) >= single_last +% lost)
-      | (min(but_pair, plays_to_stop) >= pair_last +% lost_but_lowest)
-      | (min(all_stoppers, loose_to_stop) >= other_last +% uncovered)
-      | (min(but_single, loose_to_stop) >= single_last +% uncovered)
-      | (min(but_pair, loose_to_stop) >= pair_last +% uncovered_but_lowest)
+    other_last = (
+      stoppers +% extra +% u8(pair_follows),
+      limits.owed[lane] +% others_beaten[lane].saturating_sub(1) +% singles.beaten[lane],
+    )
+    single_last = (
+      min(stoppers, @single_count[plan].saturating_sub(1)) +% extra +% u8(pair_follows),
+      threats +% singles.beaten_but_lowest[lane],
+    )
+    pair_last = (
+      stoppers +% extra +% u8(pair_follows & (@pairs.count[plan] > 1)),
+      threats +% singles.beaten[lane],
+    )
+
+    (plays, singly) = (limits.plays[lane], limits.loose_cards[lane])
+    is_enough(other_last, plays, pairs.beaten[lane])
+      | is_enough(single_last, plays, pairs.beaten[lane])
+      | is_enough(pair_last, plays, pairs.beaten_but_lowest[lane])
+      | is_enough(other_last, singly, pairs.uncovered[lane])
+      | is_enough(single_last, singly, pairs.uncovered[lane])
+      | is_enough(pair_last, singly, pairs.uncovered_but_lowest[lane])
   })
 }
 
-inline fn at(tally: Tally, rank: u8) -> u8 { tally[Int(rank & 15)] }
-
-// Returns each plan's stoppers, and how many of its singles could be beaten, with and without the
-// lowest. Each is the least of some sums, as in matching.stet.
-inline fn Plans.count_singles(self, rival: Rival, challenge: Challenge) -> (Lanes, Lanes, Lanes) {
-  // The rival may go out with their lowest loose card, but a single on the table can be stopped.
-  var targets = rival.loose
-  for rank in 0..cards.max_ranks {
-    targets[rank] = targets[rank].saturating_sub(1) +% u8(u8(rank) > challenge.single)
-  }
-
-  var stoppers = @single_count, but_lowest = zeros, beaten = zeros
-  for plan in 0..plan_count { but_lowest[plan] = @single_count[plan].saturating_sub(1) }
-  for row in @singles_rows[..@row_count] {
-    (lower, higher) = (targets[row.rank], rival.singles[row.rank])
-    for plan in 0..plan_count {
-      stoppers[plan] = min(stoppers[plan], row.above[plan] +% lower)
-      but_lowest[plan] = min(but_lowest[plan], row.below[plan] +% higher)
-    }
-  }
-
-  for plan in 0..plan_count {
-    beaten[plan] = min(at(rival.singles, @lowest_single[plan]), but_lowest[plan] +% 1)
-  }
-
-  (stoppers, beaten, but_lowest)
+inline fn is_enough(count: (u8, u8), most_stoppers: u8, pair_threats: u8) -> Bool {
+  (stoppers, threats) = count
+  min(stoppers, most_stoppers) >= threats +% pair_threats
 }
 
-// Returns how many of each plan's runs and other sets could be beaten. The second lanes have 1 if
-// the planner has the lead, or can take it with one of the rest.
-inline fn Plans.count_others(self, rival: Rival, challenge: Challenge) -> (Lanes, Lanes) {
-  var beaten = @unlisted, follows = [u8(challenge.is_pass); plan_count]
-  if @has_runs {
-    for row in 0..runs_listed {
-      for plan in 0..plan_count {
-        run = @runs[row][plan]
-        is_beatable = at(rival.top_runs, run >> 4) > run & 15
-        beaten[plan] +%= u8(is_beatable)
-        follows[plan] |= u8((not is_beatable) & (run > challenge.run) & (run <= challenge.run | 15))
-      }
-    }
+// `owed` has the threats that every plan faces: the rival's overrides, and the move just made,
+// which a pass or a play that follows it makes up for. The other two limit the stoppers, when pairs
+// aren't counted on to cover and when they are.
+data Limits { owed: Row, plays: Row, loose_cards: Row }
+
+inline fn Limits.new(rivals: Batch, loose: Row) -> Limits {
+  overrides = row(lane => {
+    bonded = at(rivals.totals, lane, Total.most_overrides.place)
+    min(rivals.overriding_sets[lane] +% bonded, most_cards)
+  })
+
+  plays = row(lane => rivals.free_ranks[lane] +% at(rivals.totals, lane, Total.fewest_plays.place))
+  loose_cards = row(lane => at(loose, lane, top_rank))
+  is_override = rivals.fact(:is_override)
+  Limits {
+    owed: row(lane => overrides[lane] +% 1),
+    plays: row(
+      lane => max(max(plays[lane].saturating_sub(overrides[lane]), loose_cards[lane]), 1)
+        -% is_override[lane]
+    ),
+    loose_cards: row(lane => loose_cards[lane].saturating_sub(is_override[lane])),
+  }
+}
+
+data SinglesCount { stoppers: Row, beaten: Row, beaten_but_lowest: Row }
+
+// Each count is the least of some sums, as in matching.stet.
+inline fn Plans.count_singles(self, rivals: Batch, loose: Row) -> SinglesCount {
+  // The rival may go out with their lowest loose card, but a single on the table can be stopped.
+  played = rivals.fact(:single)
+  targets = row(lane => loose[lane].saturating_sub(1) +% u8(lanes.rank(lane) > played[lane]))
+  var stoppers = lanes.repeated(@single_count), unbeaten = row(_ => 0)
+  but_one = row(lane => stoppers[lane].saturating_sub(1))
+  for index in 0..@rank_count {
+    rank = row(_ => @ranks[index])
+    (above, from) = (@singles_above[index], @singles_above[index + 1])
+    stoppers = row(lane => min(stoppers[lane], above[lane % 16] +% at(targets, lane, rank[lane])))
+    unbeaten = row(lane => {
+      higher = at(rivals.above, lane, rank[lane])
+      max(unbeaten[lane], min(from[lane % 16], but_one[lane]).saturating_sub(higher))
+    })
   }
 
-  for row in @set_rows {
-    is_beatable = cards.ranks_with(rival.hand, row.copies) & cards.ranks_above(row.rank) != 0
-    can_follow =
-      (not is_beatable) & (row.copies == challenge.set_copies) & (row.rank > challenge.rank)
-    for plan in 0..plan_count {
-      beaten[plan] +%= row.planned[plan] & u8(is_beatable)
-      follows[plan] |= row.planned[plan] & u8(can_follow)
-    }
+  but_lowest = row(lane => but_one[lane] -% unbeaten[lane])
+  beaten =
+    row(lane => min(at(rivals.above, lane, @lowest_single[lane % 16]), but_lowest[lane] +% 1))
+  SinglesCount { stoppers, beaten, beaten_but_lowest: but_lowest }
+}
+
+data PairsCount { beaten: Row, beaten_but_lowest: Row, uncovered: Row, uncovered_but_lowest: Row }
+
+inline fn Plans.count_pairs(self, rivals: Batch) -> PairsCount {
+  held = row(lane => rivals.counts[lane] >> 1)
+  above = lanes.total_above(held)
+  (first, second, third) =
+    (lanes.repeated(@pairs.first), lanes.repeated(@pairs.second), lanes.repeated(@pairs.third))
+  but_lowest =
+    row(lane => min(min(at(above, lane, second[lane]), at(above, lane, third[lane]) +% 1), 2))
+
+  // The rival's pairs that would go uncovered are the most by which they outnumber the plan's above
+  // some rank. One on the table takes a cover too.
+  above_played = rivals.fact(:above_pair)
+  over = row(lane => above[lane] +% u8(lanes.rank(lane) < above_played[lane]))
+  from = row(lane => over[lane] +% held[lane])
+  count = lanes.repeated(@pairs.count)
+  at_first = row(lane => at(over, lane, first[lane]).saturating_sub(count[lane].saturating_sub(1)))
+  higher_than_second = row(lane => count[lane].saturating_sub(2))
+  at_second = row(lane => at(over, lane, second[lane]).saturating_sub(higher_than_second[lane]))
+  from_second = row(lane => at(from, lane, second[lane]).saturating_sub(higher_than_second[lane]))
+  from_third = row(lane => at(from, lane, third[lane]))
+  PairsCount {
+    beaten: row(lane => min(at(above, lane, first[lane]), but_lowest[lane] +% 1)),
+    beaten_but_lowest: but_lowest,
+    uncovered: row(lane => max(max(at_first[lane], from_second[lane]), from_third[lane])),
+    uncovered_but_lowest: row(lane => max(at_second[lane], from_third[lane])),
+  }
+}
+
+// Returns how many of each plan's runs and other sets could be beaten. The second row has 1 if the
+// planner has the lead, or can take it with one of the rest.
+inline fn Plans.count_others(self, rivals: Batch) -> (Row, Row) {
+  var beaten = lanes.repeated(@unlisted), follows = rivals.fact(:is_pass)
+  played = rivals.fact(:run)
+  for index in 0..runs_listed {
+    runs = lanes.repeated(@runs[index])
+    top = row(lane => at(rivals.top_runs, lane, runs[lane] >> 4))
+    beaten = row(lane => beaten[lane] +% u8(top[lane] > runs[lane] & 15))
+    follows = row(lane => {
+      is_higher = (runs[lane] > played[lane]) & (runs[lane] <= played[lane] | 15)
+      if is_higher & (top[lane] <= runs[lane] & 15) { 1 } else { follows[lane] }
+    })
+  }
+
+  largest = lanes.most_above(rivals.counts)
+  (played_copies, played_rank) = (rivals.fact(:set_copies), rivals.fact(:beaten_above))
+  for set in @set_rows[..@set_row_count] {
+    (copies, rank) = (lanes.repeated(set.copies), row(_ => set.rank))
+    rival = row(lane => at(largest, lane, rank[lane]))
+    beaten = row(lane => beaten[lane] +% u8((rival[lane] >= copies[lane]) & (copies[lane] != 0)))
+    follows = row(lane => {
+      is_higher = (copies[lane] == played_copies[lane]) & (rank[lane] > played_rank[lane])
+      if is_higher & (rival[lane] < copies[lane]) { 1 } else { follows[lane] }
+    })
   }
 
   (beaten, follows)

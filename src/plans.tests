@@ -1,21 +1,21 @@
 import random
 import ./game { Position }
+import ./matching { above_each_rank, below_each_rank }
 import ./model { State }
 import ./puzzle
 import ./rules { Rules }
+import ./splits { Splitter }
 
 // Says whether the player to move is counted as sure to win.
 fn is_sure(rules: Rules, position: Position) -> Bool {
   var splitter = Splitter.new(rules, 4), plans = Plans.new()
-  own = splitter.find_for_hand(position.mover)
+  own = splitter.find(splitter.bonds.mark(position.mover).bonded())
   plans.draw_up(splitter.catalog, position.mover, splitter.cache[own])
-  other = splitter.find_for_hand(position.waiter)
-  challenge = match position.on_table {
-    some(play) => Challenge.new(splitter.catalog.kinds[play.shape], play.rank)
-    none => after_pass
-  }
-
-  plans.win_against(Rival.new(splitter, position.waiter, splitter.cache[other]), challenge)
+  move = batch.all_moves(splitter.catalog)[batch.move_id(position.on_table)]
+  rivals = Batch.after(edit splitter, position.waiter, move)
+  wins = plans.wins_against(splitter.catalog, rivals)
+  expect wins == (wins & 0xffff) * 0x0001_0001_0001_0001
+  wins != 0
 }
 
 fn ann_is_sure(ann: Str, bob: Str, on_table: Str = "") -> Bool {

@@ -1,12 +1,11 @@
 // Finds who wins a position when both players do their best.
 import ./game { Move, Position }
 import ./matching
-import ./memo { Essence, Memo }
-import ./outline { Bonds }
 import ./rules { Rules }
+import ./search { Search }
 import ./tempo { Opponent, Tempo }
 
-// A memo of this size takes about 470 MB.
+// A memo of this size takes about 310 MB.
 const default_memo_slots = 1 << 23
 
 // A move that's still to be searched. The one with the highest promise goes first.
@@ -14,30 +13,16 @@ data Candidate { move: Move, promise: Int }
 
 pub type Solver {
   pub readonly rules: Rules,
-  bonds: Bonds,
   tempo: Tempo,
-  memo: Memo,
-  candidates: List<Candidate> = [],  // A stack, which all levels of the search share.
-  searched: Int = 0,
+  pub search: Search,
+  candidates: List<Candidate> = [],
 }
 
 pub fn Solver.new(rules: Rules, memo_slots: Size = default_memo_slots) -> Solver {
-  Solver { rules, bonds: Bonds.new(rules), tempo: Tempo.new(rules), memo: Memo.new(memo_slots) }
+  Solver { rules, tempo: Tempo.new(rules), search: Search.new(rules, memo_slots) }
 }
 
-pub fn Solver.mover_wins(edit self, position: Position) -> Bool {
-  if position.is_over() { return false }
-  if position.must_pass(@rules) { return not @mover_wins(position.after(@rules, :pass)) }
-
-  essence = Essence.new(@rules, @bonds, position)
-  if @memo.mover_wins(essence) is some(wins) { return wins }
-
-  searched_before = @searched
-  @searched += 1
-  wins = @winning_move(position) is not none
-  @memo.record(essence, wins, @searched - searched_before)
-  wins
-}
+pub fn Solver.mover_wins(edit self, position: Position) -> Bool { @search.mover_wins(position) }
 
 pub fn Solver.winning_move(edit self, position: Position) -> Move? {
   if position.is_over() { return none }

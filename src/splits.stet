@@ -4,7 +4,8 @@
 // cards there, so what's found is cached, and is worked out from what's cached for fewer cards.
 import hint
 import ./cards { Cards, Copies, Rank }
-import ./catalog { Catalog, Kind, slot_count }
+import ./catalog { Catalog, Kind }
+import ./lanes { Row }
 import ./matching { Tally, below_each_rank }
 import ./outline { Bonds }
 import ./rules { Rules }
@@ -26,15 +27,66 @@ pub data Way {
   clutter: u8 = 0,  // Lower is tidier.
 }
 
+// Where each number is in a Summary's totals. They leave the even places for promise.stet.
+pub table Total  | place: u8 {
+  tidiest_plays  | 1
+  least_clutter  | 3
+  most_overrides | 5
+  fewest_plays   | 7
+  links          | 9
+}
+
+// What the search needs to know about each hand that it looks at. The fewest and the most are
+// bounds that hold however the cards are played, and aren't always reached.
+pub data Summary {
+  counts: Tally = zeros,          // Of the cards, plus 16 times those that the tidiest way leaves.
+  fewest_singles: Tally = zeros,  // Below each rank.
+  top_runs: Tally = zeros,        // The highest rank of a run of each slot, or 0.
+  totals: Tally = zeros,
+}
+
+const zeros: Tally = [0; cards.max_ranks]
+
+pub inline fn Summary.total(self, total: Total) -> edit u8 { @totals[total.place] }
+
 pub data Splits {
   bonded: Cards = 0,
-  // These three hold however the cards are played, and aren't always reached.
-  fewest_singles: Tally = [0; cards.max_ranks],  // Below each rank.
-  fewest_plays: u8 = 0,
-  most_overrides: u8 = 0,
-  top_runs: [u8; slot_count] = [0; slot_count],  // The highest rank of a run of each slot, or 0.
-  ways: [Way; ways_kept] = [Way {}; ways_kept],  // The tidiest first. The last may be repeated.
+  summary: Summary = Summary {},
+  // The bytes of each way that's kept, the tidiest first. The last may be repeated.
+  ways: Row = [0; ways_kept * lanes.width],
 }
+
+// Where a Way's fields are among its sixteen bytes. `rest` has the first eight.
+pub const runs_place = 8
+pub const unlisted_place = 11
+pub const overrides_place = 12
+const plays_place = 13
+const clutter_place = 14
+
+pub inline fn Splits.way(self, index: Int) -> Way {
+  bytes = lanes.part(@ways, index)
+  Way {
+    rest: bytes.load_le64(0),
+    runs: [bytes[runs_place], bytes[runs_place + 1], bytes[runs_place + 2]],
+    unlisted: bytes[unlisted_place],
+    overrides: bytes[overrides_place],
+    plays: bytes[plays_place],
+    clutter: bytes[clutter_place],
+  }
+}
+
+inline fn Splits.set_way(edit self, index: Int, way: Way) {
+  edit bytes = @ways[lanes.width * index..]
+  bytes.store_le64(0, way.rest)
+  bytes[runs_place..runs_place + runs_listed].copy_from(way.runs)
+  bytes[unlisted_place] = way.unlisted
+  bytes[overrides_place] = way.overrides
+  bytes[plays_place] = way.plays
+  bytes[clutter_place] = way.clutter
+}
+
+// The tidiest ways that have been found so far, in order.
+type Tidiest { ways: [Way; ways_kept] = [Way {}; ways_kept], kept: Int = 0 }
 
 pub type Splitter {
   pub readonly catalog: Catalog,
@@ -58,7 +110,7 @@ pub fn Splitter.new(rules: Rules, cache_size: Size) -> Splitter {
 }
 
 // Returns the cards that are too few to make a set.
-pub inline fn Splitter.singles_in(self, hand: Cards) -> Cards {
+inline fn Splitter.singles_in(self, hand: Cards) -> Cards {
   copies = @smallest_set else return hand
   hand - cards.only(hand, cards.ranks_with(hand, copies))
 }
@@ -70,12 +122,13 @@ pub inline fn Splitter.find(edit self, bonded: Cards) -> Size {
   place
 }
 
-pub inline fn Splitter.find_for_hand(edit self, hand: Cards) -> Size {
-  @find(cards.only(hand, @bonds.bonded_ranks(hand)))
+pub inline fn Splitter.summary(edit self, bonded: Cards) -> Summary {
+  place = @find(bonded)
+  @cache[place].summary
 }
 
 // Each rank that's held counts 2, and a lone card counts 1 more.
-pub inline fn clutter(hand: Cards) -> Int {
+inline fn clutter(hand: Cards) -> Int {
   3 * cards.ranks_with(hand, 1).count_ones() - cards.ranks_with(hand, 2).count_ones()
 }
 
@@ -87,29 +140,42 @@ simd fn Splitter.fill(edit self, place: Size, bonded: Cards) {
     return
   }
 
-  var found = Splits { bonded, fewest_singles: [255; cards.max_ranks], fewest_plays: 255 }
-  var openers = List<Size>(), kept = 0, has_override = false
+  var found = Splits { bonded, summary: Summary { fewest_singles: [255; cards.max_ranks] } }
+  found.summary.total(:fewest_plays) = 255
+  var openers = List<Size>(), tidiest = Tidiest {}, has_override = false
   rank = cards.lowest(bonded)
   @catalog.spanning.each_held(bonded, (kind, starts) => {
-    if kind.slot > 0 { found.top_runs[kind.slot] = u8(cards.highest(starts)) }
+    if kind.slot > 0 {
+      found.summary.top_runs[kind.slot] = u8(cards.highest(starts))
+    }
+
     if cards.has(starts, rank) { openers.push(kind.shape) }
     has_override = has_override or kind.tier > 0
   })
 
   if matching.total(bonded) <= most_cards_tried {
-    @add_ways(edit found, edit kept, cards.only(bonded, cards.one_rank(rank)), none)
+    @add_ways(edit found, edit tidiest, cards.only(bonded, cards.one_rank(rank)), none)
     for shape in openers {
-      @add_ways(edit found, edit kept, 0, copy @catalog.kinds[shape])
+      @add_ways(edit found, edit tidiest, 0, copy @catalog.kinds[shape])
     }
   } else {
     longest = openers.max_by(shape => @catalog.kinds[shape].size) else panic("it isn't bonded")
-    @add_ways(edit found, edit kept, 0, copy @catalog.kinds[longest])
-    found.fewest_singles = [0; cards.max_ranks]
-    found.fewest_plays = 1
-    found.most_overrides = if has_override { u8(matching.total(bonded)) } else { 0 }
+    @add_ways(edit found, edit tidiest, 0, copy @catalog.kinds[longest])
+    found.summary.fewest_singles = [0; cards.max_ranks]
+    found.summary.total(:fewest_plays) = 1
+    found.summary.total(:most_overrides) = if has_override { u8(matching.total(bonded)) } else { 0 }
   }
 
-  for index in kept..ways_kept { found.ways[index] = found.ways[kept - 1] }
+  for index in 0..ways_kept {
+    found.set_way(index, tidiest.ways[min(index, tidiest.kept - 1)])
+  }
+
+  best = tidiest.ways[0]
+  (counts, left) = (matching.each_digit(bonded), matching.each_digit(best.rest))
+  for at in 0..cards.max_ranks { found.summary.counts[at] = counts[at] | (left[at] <<% 4) }
+  found.summary.total(:tidiest_plays) = best.plays
+  found.summary.total(:least_clutter) = best.clutter
+  found.summary.total(:links) = u8(@bonds.links(bonded).count_ones())
   @cache[place] = found
 }
 
@@ -117,33 +183,39 @@ simd fn Splitter.fill(edit self, place: Size, bonded: Cards) {
 inline fn Splitter.add_ways(
   edit self,
   edit found: Splits,
-  edit kept: Int,
+  edit tidiest: Tidiest,
   left_over: Cards,
   opener: Kind?,
 ) {
   rank = cards.lowest(found.bonded)
   played = if opener is some(kind) { kind.cards_at(rank) } else { 0 }
   others = found.bonded - left_over - played
-  bonded = cards.only(others, @bonds.bonded_ranks(others))
+  bonded = @bonds.mark(others).bonded()
   freed = others - bonded + left_over
   place = @find(bonded)
   smaller = @cache[place]
 
   singles = below_each_rank(@singles_in(freed))
   for at in 0..cards.max_ranks {
-    found.fewest_singles[at] =
-      min(found.fewest_singles[at], smaller.fewest_singles[at] +% singles[at])
+    found.summary.fewest_singles[at] =
+      min(found.summary.fewest_singles[at], smaller.summary.fewest_singles[at] +% singles[at])
   }
 
-  plays = smaller.fewest_plays + u8(cards.ranks_with(freed, 1).count_ones()) + u8(played != 0)
-  found.fewest_plays = min(found.fewest_plays, plays)
+  plays = smaller.summary.total(:fewest_plays)
+    + u8(cards.ranks_with(freed, 1).count_ones())
+    + u8(played != 0)
+  found.summary.total(:fewest_plays) = min(found.summary.total(:fewest_plays), plays)
   is_override = opener is some(kind) and kind.tier > 0
-  found.most_overrides = max(found.most_overrides, smaller.most_overrides + u8(is_override))
-  for earlier in smaller.ways {
-    var way = Way { ..earlier, rest: earlier.rest + freed }
+  found.summary.total(:most_overrides) = max(
+    found.summary.total(:most_overrides),
+    smaller.summary.total(:most_overrides) + u8(is_override),
+  )
+  for index in 0..ways_kept {
+    var way = smaller.way(index)
+    way.rest += freed
     way.clutter += u8(clutter(freed))
     if opener is some(kind) { way.add(kind, rank) }
-    if not keep_if_tidy(edit found.ways, edit kept, way) { break }
+    if not tidiest.offer(way) { break }
   }
 }
 
@@ -163,21 +235,21 @@ inline fn Way.add(edit self, kind: Kind, rank: Rank) {
   }
 }
 
-// Keeps the tidiest ways in order, and only one of those that leave the same cards. Returns false
+// Keeps only one of the ways that leave the same cards. Returns false
 // if there's no room for a way as cluttered as this.
-inline fn keep_if_tidy(edit ways: [Way; ways_kept], edit kept: Int, way: Way) -> Bool {
-  if kept == ways_kept and not way.is_tidier(ways[ways_kept - 1]) { return false }
+inline fn Tidiest.offer(edit self, way: Way) -> Bool {
+  if @kept == ways_kept and not way.is_tidier(@ways[ways_kept - 1]) { return false }
   var place = 0
-  while place < kept and ways[place].rest != way.rest { place += 1 }
-  if place < kept and not way.is_tidier(ways[place]) { return true }
-  if place == kept { kept = min(kept + 1, ways_kept) }
+  while place < @kept and @ways[place].rest != way.rest { place += 1 }
+  if place < @kept and not way.is_tidier(@ways[place]) { return true }
+  if place == @kept { @kept = min(@kept + 1, ways_kept) }
   place = min(place, ways_kept - 1)
-  while place > 0 and way.is_tidier(ways[place - 1]) {
-    ways[place] = ways[place - 1]
+  while place > 0 and way.is_tidier(@ways[place - 1]) {
+    @ways[place] = @ways[place - 1]
     place -= 1
   }
 
-  ways[place] = way
+  @ways[place] = way
   true
 }
 
