@@ -2,11 +2,13 @@
 //
 // Solves an open-hand ending of a climbing card game, and prints how it's won.
 import cli
+import cores
 import io
 import system
 import ./notation { Mistake }
 import ./puzzle
 import ./report { Report }
+import ./team { Setup }
 
 // Solves an open-hand ending of a climbing card game.
 data Options {
@@ -36,7 +38,7 @@ fn main() -> u8 {
     return io.report(2, "empty-hand: {system.unquoted_line(e.message)}")
   }
 
-  var solution = Report.new(ending)
+  var solution = Report.new(ending, Setup { searches: cores.count() })
   io.with_stdout(add => {
     if options.proof { solution.write_proof(add) } else { add(solution.summary()) }
   }) catch e {

@@ -22,7 +22,12 @@ data Entry { mover: Outline, waiter: Outline, heights: Heights }
 
 // All that decides who wins a position. The tag is the outlines' hash plus a multiple of the
 // trick's code, so with the same outlines, the same tag means the same trick.
-pub type Essence { entry: Entry, tag: u32 }
+pub type Essence { entry: Entry, pub readonly tag: u32 }
+
+// Different essences seldom have the same fingerprint.
+pub inline fn Essence.fingerprint(self) -> u64 {
+  mix(@entry.heights.load_le64(0) ^ u64(@tag)) ^ @entry.heights.load_le64(8)
+}
 
 // The part of an essence that the waiter's cards don't change.
 pub type Mover { sorted: SortedOutline, hash: u64, top_runs: Tally }

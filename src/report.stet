@@ -4,23 +4,33 @@ import ./notation { cards_text, move_text }
 import ./puzzle { Puzzle }
 import ./solver { Solver }
 import ./strategy { Exchange }
+import ./team { Setup }
 
-pub type Report { solver: Solver, start: Position, winner: Text, loser: Text, mover_wins: Bool }
+pub type Report {
+  solver: Solver,
+  start: Position,
+  players: [Text; 2],
+  winner: Text = "",
+  loser: Text = "",
+}
 
-pub fn Report.new(puzzle: Puzzle) -> Report {
-  var solver = Solver.new(puzzle.rules)
-  mover_wins = solver.mover_wins(puzzle.start)
-  [mover, waiter] = puzzle.players
-  (winner, loser) = if mover_wins { (mover, waiter) } else { (waiter, mover) }
-  Report { solver, start: puzzle.start, winner, loser, mover_wins }
+pub fn Report.new(puzzle: Puzzle, setup: Setup) -> Report {
+  Report { solver: Solver.new(puzzle.rules, setup), start: puzzle.start, players: puzzle.players }
+}
+
+fn Report.name_winner(edit self, mover_wins: Bool) {
+  [mover, waiter] = copy @players
+  (@winner, @loser) = if mover_wins { (mover, waiter) } else { (waiter, mover) }
 }
 
 // Names the winner, the winning plays, the answer to each first reply, and one line to the end.
 pub fn Report.summary(edit self) -> Text {
+  winning = @solver.winning_moves(@start)
+  @name_winner(not winning.is_empty())
   var text = "{@winner} wins.\n", faced = @start, line = "", heading = "Answers to {@loser}"
-  if @mover_wins {
+  if not winning.is_empty() {
     text.add("\nWinning plays:\n")
-    for move in @solver.winning_moves(@start) { text.add("  {@winning_text(@start, move)}\n") }
+    for move in winning { text.add("  {@winning_text(@start, move)}\n") }
     opening = strategy.answer(edit @solver, @start)
     faced = @start.after(@solver.rules, opening)
     line = "  {@winner}: {@winning_text(@start, opening)}\n"
@@ -40,9 +50,11 @@ pub fn Report.summary(edit self) -> Text {
 // Writes the whole strategy. Each position that the loser can face is numbered, and lists every
 // move with its answer and the position that follows.
 pub fn Report.write_proof<E>(edit self, add: fn([u8]) fails E) {
+  mover_wins = @solver.mover_wins(@start)
+  @name_winner(mover_wins)
   add("{@winner} wins.\n")
   var numbers = Map<Position, Int>(), pending = Deque<Position>(), first = @start
-  if @mover_wins {
+  if mover_wins {
     opening = strategy.answer(edit @solver, @start)
     first = @start.after(@solver.rules, opening)
     add("\nStart with {@winning_text(@start, opening)}")

@@ -3,7 +3,8 @@ import random
 import ./model { Game, State }
 
 fn report_for(invented: Game, start: State) -> Report {
-  Report.new(Puzzle { rules: invented.rules(), players: ["Ann", "Bob"], start: start.position() })
+  ending = Puzzle { rules: invented.rules(), players: ["Ann", "Bob"], start: start.position() }
+  Report.new(ending, Setup { searches: 3, first_round: 2 })
 }
 
 // Returns the move that led to this state, as it should be printed.

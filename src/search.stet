@@ -3,10 +3,12 @@
 // Each move is first tried against the other player's plans, and dropped if one is sure to win.
 // Then the rest are looked up in the memo, and only then is the most promising of them searched.
 import ./batch { Batch, MoveDetails, MoveId, pass, play_id }
+import ./board { Board, Sign }
 import ./cards { Cards }
 import ./catalog { Kind }
 import ./game { Position }
 import ./lanes { batch_size }
+import ./losses { Findings }
 import ./matching { Tally }
 import ./memo { Essence, Memo, Mover }
 import ./outline { Marked }
@@ -16,6 +18,12 @@ import ./rules { Rules }
 import ./splits { Splitter }
 
 const cached_splits = 1 << 12
+const recent_slots = 1 << 12
+const least_effort_shared = 3
+const failures_to_split = 1
+
+// This outweighs any promise.
+const nudge = 1 << 40
 
 // A move that may win, with the hand that it leaves.
 data Candidate {
@@ -30,15 +38,23 @@ data Candidate {
 data Choice { promise: Int, candidate: Size }
 
 // A position that's being searched. Its own candidates and choices are the last of those stacks,
-// from these places on. `cause` is the candidate that led to it.
-data Frame { cause: Size, first_candidate: Size, first_choice: Size, searched_before: Int }
+// from these places on.
+data Frame {
+  cause: Size,  // The candidate that led to it.
+  first_candidate: Size,
+  first_choice: Size,
+  searched_before: Int,
+  failures: Int = 0,
+  is_shared: Bool = false,  // Another search is there too.
+}
 
 pub type Search {
+  number: Size,
   details: List<MoveDetails>,
   splitter: Splitter,
   plans: Plans,
   judge: Judge,
-  memo: Memo,
+  recent: Memo,
   moves: List<MoveId> = [],
   frames: List<Frame> = [],
   choices: List<Choice> = [],
@@ -46,53 +62,131 @@ pub type Search {
   // This has spare room, so that a candidate can be written before it's known to be wanted.
   candidates: List<Candidate> = [Candidate {}],
   candidate_count: Size = 0,
+  goal: Size = 0,
+  verdicts: List<Verdict> = [],
+  pub findings: Findings = Findings.new(),
   pub readonly searched: Int = 0,
 }
 
-pub fn Search.new(rules: Rules, memo_slots: Size) -> Search {
+data Verdict { goal: Size, mover_wins: Bool }
+
+// Each search of a team has its own number.
+pub fn Search.new(rules: Rules, number: Size) -> Search {
   splitter = Splitter.new(rules, cached_splits)
   Search {
+    number,
     details: batch.all_moves(splitter.catalog),
     judge: Judge.new(splitter.catalog),
     splitter,
     plans: Plans.new(),
-    memo: Memo.new(memo_slots),
+    recent: Memo.new(recent_slots),
   }
 }
 
-pub simd fn Search.mover_wins(edit self, position: Position) -> Bool {
-  if position.is_over() { return false }
-  move = batch.move_id(position.on_table)
-  essence = memo.essence_of(edit @splitter, position.mover, position.waiter, @details[move])
-  if @memo.is_lost(essence) { return false }
+// Works on the board's goals, until they're all solved or it has opened that many positions.
+pub simd fn Search.advance(edit self, board: Board, budget: Int) {
+  stop = @searched + budget
+  @catch_up(board)
+  while @searched < stop {
+    var mover: Cards = 0, cause: Size = 0
+    if @frames.is_empty() {
+      @goal = board.next_goal(@number, goal => @verdicts.any(each => each.goal == goal)) else return
+      position = board.goals[@goal].position
+      if not @begin(board, position) {
+        @verdicts.push(Verdict { goal: @goal, mover_wins: false })
+        continue
+      }
 
-  @candidates[0] = Candidate { essence, left: @splitter.bonds.mark(position.waiter), move }
-  @candidate_count = 1
-  var mover = position.mover, cause: Size = 0
-  loop {
-    if @open(mover, cause) {
-      @judge.learn(@candidates[cause].left.hand, has_won: false)
-      if @frames.is_empty() { return true }
+      mover = position.mover
+    } else if @choices.size == @top().first_choice {
+      @close_as_lost()
+      continue
+    } else {
+      mover = @candidates[@top().cause].left.hand
+      if @top().is_shared { @take_turns(board) }
+      cause = @take_best_choice()
     }
 
-    // A position with no choices left is lost, and so the one before it is won.
-    while @choices.size == @top().first_choice {
-      @close(mover_wins: false)
-      if @frames.is_empty() { return false }
-      @close(mover_wins: true)
-      if @frames.is_empty() { return true }
+    if @open(board, mover, cause) { @note_win(cause) }
+  }
+}
+
+// Tells the others what's solved, and where this search is.
+pub fn Search.post(edit self, edit board: Board) {
+  for verdict in @verdicts { board.goals[verdict.goal].mover_wins = verdict.mover_wins }
+  @verdicts.clear()
+  if not @frames.is_empty() { board.goals[@goal].searches += 1 }
+  for frame in @frames {
+    board.sign(@candidates[frame.cause].essence, @number, frame.failures)
+  }
+}
+
+pub fn Search.stop(edit self) {
+  @frames.clear()
+  @choices.clear()
+}
+
+// Drops what the others have solved since the last round, or have started on too.
+inline fn Search.catch_up(edit self, board: Board) {
+  if @frames.is_empty() { return }
+  if board.goals[@goal].mover_wins is not none { return @stop() }
+
+  for depth in 0..@frames.size {
+    frame = @frames[depth]
+    sign = board.sign_at(@candidates[frame.cause].essence)
+    @frames[depth].is_shared = sign.has_others(@number)
+    @frames[depth].failures = max(frame.failures, sign.failures)
+    child = @frames.get(depth + 1) else break
+    tried = @candidates[frame.first_candidate..child.first_candidate]
+    if tried.any(candidate => board.losses.is_lost(candidate.essence)) {
+      @return_to(depth)
+      return @note_win(@close().cause)
     }
 
-    mover = @candidates[@top().cause].left.hand
-    cause = @take_best_choice()
+    is_crowded = board.sign_at(@candidates[child.cause].essence).has_earlier(@number)
+    if is_crowded and @frames[depth].failures >= failures_to_split {
+      others = @choices[frame.first_choice..child.first_choice]
+      if others.any(choice => not @is_taken(board, choice)) {
+        @return_to(depth)
+        return @choices.push(Choice { promise: -nudge, candidate: child.cause })
+      }
+    }
+  }
+}
+
+inline fn Search.is_taken(self, board: Board, choice: Choice) -> Bool {
+  board.sign_at(@candidates[choice.candidate].essence).has_others(@number)
+}
+
+// Once a move has failed, the rest probably will, so each search takes a different one. Until then,
+// they all follow the same move.
+fn Search.take_turns(edit self, board: Board) {
+  for index in @top().first_choice..@choices.size {
+    if @is_taken(board, @choices[index]) {
+      @choices[index].promise = if @top().failures >= failures_to_split { -nudge } else { nudge }
+    }
   }
 }
 
 inline fn Search.top(self) -> Frame { @frames[@frames.size - 1] }
 
+// Makes the position the first candidate. Returns false if it's known to be lost.
+inline fn Search.begin(edit self, board: Board, position: Position) -> Bool {
+  if position.is_over() { return false }
+  move = batch.move_id(position.on_table)
+  essence = memo.essence_of(edit @splitter, position.mover, position.waiter, @details[move])
+  @candidates[0] = Candidate { essence, left: @splitter.bonds.mark(position.waiter), move }
+  @candidate_count = 1
+  not @is_lost(board, essence)
+}
+
+inline fn Search.is_lost(self, board: Board, essence: Essence) -> Bool {
+  @recent.is_lost(essence) or board.losses.is_lost(essence)
+}
+
 // Starts on the position that a candidate leads to. Returns true if the mover has a win that needs
 // no search, and otherwise adds a frame.
-inline fn Search.open(edit self, hand: Cards, cause: Size) -> Bool {
+inline fn Search.open(edit self, board: Board, hand: Cards, cause: Size) -> Bool {
   @searched += 1
   Candidate { left: waiter, move: last_move, .. } = copy @candidates[cause]
   place = @splitter.find(waiter.bonded())
@@ -102,16 +196,20 @@ inline fn Search.open(edit self, hand: Cards, cause: Size) -> Bool {
   if @list_moves(hand, last_move) { return true }
 
   first = @candidate_count
-  end = @write_candidates(hand, next, matchup)
+  end = @write_candidates(board, hand, next, matchup)
   for candidate in @candidates[first..end] {
-    if @memo.is_lost(candidate.essence) { return true }
+    if @is_lost(board, candidate.essence) { return true }
   }
 
+  may_be_shared = @frames.is_empty() or @top().is_shared
+  sign = if may_be_shared { board.sign_at(@candidates[cause].essence) } else { Sign {} }
   @frames.push(Frame {
     cause,
     first_candidate: first,
     first_choice: @choices.size,
     searched_before: @searched - 1,
+    failures: sign.failures,
+    is_shared: sign.has_others(@number),
   })
 
   @candidate_count = end
@@ -126,7 +224,13 @@ inline fn Search.open(edit self, hand: Cards, cause: Size) -> Bool {
 
 // Writes the listed moves that no plan is sure to beat, past the stack's top. Returns where they
 // end.
-inline fn Search.write_candidates(edit self, hand: Cards, next: Mover, matchup: Matchup) -> Size {
+inline fn Search.write_candidates(
+  edit self,
+  board: Board,
+  hand: Cards,
+  next: Mover,
+  matchup: Matchup,
+) -> Size {
   move_count = @moves.size
   for _ in 1..batch_size { @moves.push(pass) }
   var end = @candidate_count
@@ -140,7 +244,7 @@ inline fn Search.write_candidates(edit self, hand: Cards, next: Mover, matchup: 
     features = matchup.features(left)
     lanes.each_move(index => {
       essence = essences.get(index, @details[moves[index]])
-      @memo.prefetch(essence)
+      board.losses.prefetch(essence)
       @candidates[end] = Candidate {
         essence,
         left: left.marks.get(index),
@@ -211,15 +315,38 @@ inline fn Search.take_best_choice(edit self) -> Size {
   @choices.swap_remove(best).candidate
 }
 
-// Ends the search of the top frame.
-inline fn Search.close(edit self, mover_wins: Bool) {
+inline fn Search.close(edit self) -> Frame {
   frame = @frames.pop() else panic("no position is being searched")
   @candidate_count = frame.first_candidate
   @choices.truncate(frame.first_choice)
-  cause = @candidates[frame.cause]
-  if not mover_wins {
-    @memo.record_loss(cause.essence, @searched - frame.searched_before)
-  }
+  frame
+}
 
-  @judge.learn(cause.left.hand, has_won: not mover_wins)
+inline fn Search.return_to(edit self, depth: Size) {
+  while @frames.size > depth + 1 { _ = @close() }
+}
+
+// A position with no choices left is lost, and so the one before it is won.
+inline fn Search.close_as_lost(edit self) {
+  frame = @close()
+  Candidate { essence, left, .. } = @candidates[frame.cause]
+  effort = @searched - frame.searched_before
+  @recent.record_loss(essence, 1)
+  if effort >= least_effort_shared { @findings.add(essence, effort) }
+  @judge.learn(left.hand, has_won: true)
+  if @frames.is_empty() {
+    @verdicts.push(Verdict { goal: @goal, mover_wins: false })
+  } else {
+    @note_win(@close().cause)
+  }
+}
+
+// The candidate leads to a position that its mover wins, so it has failed.
+inline fn Search.note_win(edit self, candidate: Size) {
+  @judge.learn(@candidates[candidate].left.hand, has_won: false)
+  if @frames.is_empty() {
+    @verdicts.push(Verdict { goal: @goal, mover_wins: true })
+  } else {
+    @frames[@frames.size - 1].failures += 1
+  }
 }

@@ -2,11 +2,8 @@
 import ./game { Move, Position }
 import ./matching
 import ./rules { Rules }
-import ./search { Search }
+import ./team { Setup, Team }
 import ./tempo { Opponent, Tempo }
-
-// A memo of this size takes about 310 MB.
-const default_memo_slots = 1 << 23
 
 // A move that's still to be searched. The one with the highest promise goes first.
 data Candidate { move: Move, promise: Int }
@@ -14,15 +11,15 @@ data Candidate { move: Move, promise: Int }
 pub type Solver {
   pub readonly rules: Rules,
   tempo: Tempo,
-  pub search: Search,
+  pub team: Team,
   candidates: List<Candidate> = [],
 }
 
-pub fn Solver.new(rules: Rules, memo_slots: Size = default_memo_slots) -> Solver {
-  Solver { rules, tempo: Tempo.new(rules), search: Search.new(rules, memo_slots) }
+pub fn Solver.new(rules: Rules, setup: Setup) -> Solver {
+  Solver { rules, tempo: Tempo.new(rules), team: Team.new(rules, setup) }
 }
 
-pub fn Solver.mover_wins(edit self, position: Position) -> Bool { @search.mover_wins(position) }
+pub fn Solver.mover_wins(edit self, position: Position) -> Bool { @team.movers_win([position])[0] }
 
 pub fn Solver.winning_move(edit self, position: Position) -> Move? {
   if position.is_over() { return none }
@@ -45,9 +42,11 @@ pub fn Solver.winning_move(edit self, position: Position) -> Move? {
 }
 
 pub fn Solver.winning_moves(edit self, position: Position) -> List<Move> {
+  moves = position.moves(@rules)
+  is_beaten = @team.movers_win(moves.map(move => position.after(@rules, move)))
   var winning = List<Move>()
-  for move in position.moves(@rules) {
-    if not @mover_wins(position.after(@rules, move)) { winning.push(move) }
+  for index, move in moves {
+    if not is_beaten[index] { winning.push(move) }
   }
 
   winning

@@ -5,7 +5,8 @@ import ./model { State }
 test "the winning moves are the model's" (seed: u64, has_tiny_memo: Bool) {
   var rng = random.new(seed), known = Map<State, Bool>()
   invented = model.invent(edit rng)
-  var solver = Solver.new(invented.rules(), if has_tiny_memo { 16 } else { 1 << 16 })
+  var solver =
+    Solver.new(invented.rules(), Setup { memo_slots: if has_tiny_memo { 64 } else { 1 << 16 } })
   for _ in 0..4 {
     state = invented.deal(edit rng, 6)
     winning = invented.next_states(state).filter(next => not invented.mover_wins(next, edit known))

@@ -1,0 +1,62 @@
+// Solves positions with a search on each core.
+//
+// They work in rounds. During a round each has the same board to read, and after it they add what
+// they've found, and where they've got to.
+import ./board { Board, Goal }
+import ./game { Position }
+import ./rules { Rules }
+import ./search { Search }
+
+// Rounds get longer, up to this many times the first. Short ones duplicate less work, and long
+// ones spend less time between rounds.
+const longest_round = 40
+
+// The default memo takes about 310 MB when it's full.
+pub data Setup { searches: Size = 1, memo_slots: Size = 1 << 23, first_round: Size = 120 }
+
+// The padding keeps two cores from writing to the same cache line.
+pub type Seat { pub search: Search, padding: [u8; 256] = [0; 256] }
+
+pub type Team { rules: Rules, first_round: Size, board: Board, pub readonly seats: List<Seat> }
+
+pub fn Team.new(rules: Rules, setup: Setup) -> Team {
+  Team {
+    rules,
+    first_round: setup.first_round,
+    board: Board.new(min(setup.searches, board.max_searches), setup.memo_slots),
+    seats: [Seat { search: Search.new(rules, 0) }],
+  }
+}
+
+// Says, for each position, whether its mover wins.
+pub fn Team.movers_win(edit self, positions: [Position]) -> List<Bool> {
+  @board.goals = positions.map(position => Goal { position })
+
+  // Most questions are too easy to be worth waking the others for.
+  @seats[0].search.advance(@board, @first_round)
+  @seats[0].search.post(edit @board)
+  var length = 1
+  while @board.goals.any(goal => goal.mover_wins is none) {
+    length = min(length + 1, longest_round)
+    @play_round(length * @first_round)
+  }
+
+  for edit seat in @seats { seat.search.stop() }
+  @board.wipe()
+  @board.goals.map(goal => goal.mover_wins == true)
+}
+
+fn Team.play_round(edit self, budget: Int) {
+  while @seats.size < @board.team_size {
+    @seats.push(Seat { search: Search.new(@rules, @seats.size) })
+  }
+
+  posted = @board
+  @seats.parallel_each((_, edit seat) => seat.search.advance(posted, budget))
+  @board.losses.add_all(@seats, seat => seat.search.findings)
+  @board.wipe()
+  for edit seat in @seats {
+    seat.search.findings.clear()
+    seat.search.post(edit @board)
+  }
+}

@@ -1,0 +1,26 @@
+import random
+import ./model { State }
+
+// Rounds are so short that the searches keep meeting, and taking over each other's work.
+test "searches that work at once agree with the model" (seed: u64, has_tiny_memo: Bool) {
+  var rng = random.new(seed), known = Map<State, Bool>()
+  invented = model.invent(edit rng)
+  memo_slots = if has_tiny_memo { 64 } else { 1 << 16 }
+  var team =
+    Team.new(invented.rules(), Setup { searches: rng.between(2, 5), memo_slots, first_round: 1 })
+  for _ in 0..3 {
+    states = List.filled_by(rng.between(0, 4), _ => invented.deal(edit rng, 7))
+    wins = states.map(state => invented.mover_wins(state, edit known))
+    expect team.movers_win(states.map(state => state.position())) == wins
+  }
+}
+
+// The model is too slow for deals that are large enough to be split deep down.
+test "a team agrees with one search on larger deals" (seed: u64) {
+  var rng = random.new(seed)
+  invented = model.invent(edit rng)
+  position = invented.deal(edit rng, 14).position()
+  var alone = Team.new(invented.rules(), Setup { first_round: 1 << 30 })
+  var team = Team.new(invented.rules(), Setup { searches: 4, first_round: 1 })
+  expect team.movers_win([position]) == alone.movers_win([position])
+}
