@@ -13,6 +13,12 @@ pub const pass: MoveId = 0
 
 pub inline fn play_id(shape: Size, rank: Rank) -> MoveId { 1 + cards.max_ranks * shape + rank }
 
+// Returns none for a pass.
+pub inline fn play_of(move: MoveId) -> Play? {
+  if move == pass { return none }
+  Play { shape: (move - 1) / cards.max_ranks, rank: (move - 1) % cards.max_ranks }
+}
+
 // The bytes that describe a move. Those that name a rank have 255 if they don't apply.
 pub type Fact =
   | is_pass

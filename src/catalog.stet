@@ -1,7 +1,8 @@
 // The rules' shapes, laid out for the search, which lists the plays of millions of hands.
 import ./cards { Cards, Copies, Rank, Ranks, RunLength }
+import ./game { Move, Position }
 import ./matching
-import ./rules { Rules }
+import ./rules { Play, Rules }
 
 pub const slot_count = 16
 pub type Slot = Int where 0 <= it < slot_count
@@ -17,11 +18,17 @@ pub data Kind {
   size: u8,      // How many cards it has.
   // Ordinary runs are numbered from 1, smallest first, while the numbers last. Others have 0.
   slot: Slot = 0,
-  wider: Size = 0,  // In a Ladder, where the next number of copies begins.
+  wider: Size = 0,      // In a Ladder, where the next number of copies begins.
+  unrelated: Size = 0,  // The next shape that a hand might have, if it lacks this one.
 }
 
 pub inline fn Kind.is_set(self) -> Bool { @length == 1 and @named == 0 }
 pub inline fn Kind.cards_at(self, rank: Rank) -> Cards { @pattern <<% (4 * rank) }
+
+// Says whether each play of this kind has one of the other among its cards.
+fn Kind.contains(self, other: Kind) -> Bool {
+  @named | other.named == 0 and @copies >= other.copies and @length >= other.length
+}
 
 // Sets and runs in order of their copies and then their length, so that each run is found by a
 // shift from the last, and a run that's missing rules out the longer ones.
@@ -63,6 +70,7 @@ pub inline fn Ladder.each_held(self, hand: Cards, visit: fn(Kind, Ranks)) {
 pub type Catalog {
   pub readonly joins: Ranks,
   pub readonly kinds: List<Kind>,  // In the rules' order.
+  first_override: Size,
   pub readonly all: Ladder,
   pub readonly overrides: Ladder,
   pub readonly spanning: Ladder,  // Runs and named cards, which depend on the ranks around them.
@@ -82,6 +90,13 @@ pub fn Catalog.new(rules: Rules) -> Catalog {
   var kinds = List.filled_by(rules.shapes.size, index => kind_of(rules, index))
   runs = kinds.filter(kind => kind.length > 1 and kind.tier == 0).sorted_by(kind => kind.size)
   for place, run in runs.first_items(slot_count - 1) { kinds[run.shape].slot = place + 1 }
+  for index in 0..kinds.size {
+    kind = copy kinds[index]
+    later = kinds[index + 1..]
+    kinds[index].unrelated =
+      index + 1 + (later.find_where(each => not each.contains(kind)) else later.size)
+  }
+
   var is_ordinary_set = [u8(0); 16], is_overriding_set = [u8(0); 16]
   for kind in kinds.filter(kind => kind.is_set() and kind.copies > 1) {
     if kind.tier > 0 { is_overriding_set[kind.copies] = 1 }
@@ -102,6 +117,7 @@ pub fn Catalog.new(rules: Rules) -> Catalog {
     overriding_sets,
     singles,
     joins: rules.joins,
+    first_override: kinds.find_where(kind => kind.tier > 0) else kinds.size,
     all: Ladder.new(rules.joins, kinds),
     overrides: Ladder.new(rules.joins, kinds.filter(kind => kind.tier > 0)),
     spanning: Ladder.new(rules.joins, kinds.filter(kind => not kind.is_set())),
@@ -124,4 +140,49 @@ fn kind_of(rules: Rules, index: Size) -> Kind {
 pub inline fn Catalog.replies(self, hand: Cards, kind: Kind, rank: Rank) -> Ranks {
   if kind.named != 0 { return 0 }
   cards.run_starts(hand, @joins, kind.copies, kind.length) & cards.ranks_above(rank)
+}
+
+// Replaces `moves` with the position's moves, in the rules' order.
+pub inline fn Catalog.list_moves(self, position: Position, edit moves: List<Move>) {
+  moves.clear()
+  hand = position.mover
+  last = position.on_table else {
+    var index = 0
+    while index < @kinds.size {
+      starts = @starts(hand, @kinds[index])
+      add_plays(edit moves, index, starts)
+      index = if starts == 0 { @kinds[index].unrelated } else { index + 1 }
+    }
+
+    return
+  }
+
+  beaten = @kinds[last.shape]
+  var replies = @replies(hand, beaten, last.rank)
+  var index = @first_override
+  while index < @kinds.size {
+    kind = @kinds[index]
+    starts = @starts(hand, kind)
+    if starts != 0 and kind.tier > beaten.tier {
+      if index > last.shape { add_plays(edit moves, last.shape, replace(edit replies, 0)) }
+      add_plays(edit moves, index, starts)
+    }
+
+    index = if starts == 0 { kind.unrelated } else { index + 1 }
+  }
+
+  add_plays(edit moves, last.shape, replies)
+  moves.push(:pass)
+}
+
+inline fn Catalog.starts(self, hand: Cards, kind: Kind) -> Ranks {
+  if kind.named == 0 {
+    return cards.run_starts(hand, @joins, kind.copies, kind.length)
+  }
+
+  if cards.holds(hand, kind.named) { cards.one_rank(cards.lowest(kind.named)) } else { 0 }
+}
+
+inline fn add_plays(edit moves: List<Move>, shape: Size, starts: Ranks) {
+  cards.each_rank(starts, rank => moves.push(:play(Play { shape, rank })))
 }

@@ -16,3 +16,15 @@ test "a ladder finds the model's combinations" (seed: u64) {
       == invented.combinations_in(hand).map(laid => (laid.kind, model.packed(laid.ranks)))
   }
 }
+
+test "moves are listed in the rules' order, whatever order the rules are in" (seed: u64) {
+  var rng = random.new(seed), moves = List<Move>()
+  var invented = model.invent(edit rng)
+  if rng.chance(0.5) { rng.shuffle(edit invented.kinds) }
+  catalog = Catalog.new(invented.rules())
+  for _ in 0..10 {
+    state = invented.deal(edit rng, 20)
+    catalog.list_moves(state.position(), edit moves)
+    expect moves == invented.next_states(state).map(next => next.last_move())
+  }
+}

@@ -32,6 +32,16 @@ fn read_puzzle(options: Options) -> puzzle.Puzzle {
   ending
 }
 
+fn print_solution(edit solution: Report, is_proof: Bool) {
+  if is_proof {
+    solution.write_proof(bytes => print_now(bytes))
+  } else {
+    print_now(solution.summary())
+  }
+}
+
+fn print_now(bytes: [u8]) { io.with_stdout(add => add(bytes)) }
+
 fn main() -> u8 {
   options = cli.read<Options>("empty-hand") catch e { return cli.report(e) }
   ending = read_puzzle(options) catch e {
@@ -39,9 +49,7 @@ fn main() -> u8 {
   }
 
   var solution = Report.new(ending, Setup { searches: cores.count() })
-  io.with_stdout(add => {
-    if options.proof { solution.write_proof(add) } else { add(solution.summary()) }
-  }) catch e {
+  print_solution(edit solution, options.proof) catch e {
     return io.report(101, "empty-hand: the output is incomplete: {e}")
   }
 

@@ -98,7 +98,7 @@ pub inline fn essence_of(
 }
 
 // The factor is 2^64 over the golden ratio.
-inline fn mix(word: u64) -> u64 {
+pub inline fn mix(word: u64) -> u64 {
   factor = u64(0x9e37_79b9_7f4a_7c15)
   (word *% factor) ^ word.mul_high(factor)
 }

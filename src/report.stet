@@ -1,6 +1,7 @@
 // The solution of a puzzle, as it's printed.
 import ./game { Move, Position }
-import ./notation { cards_text, move_text }
+import ./notation { move_text }
+import ./proof
 import ./puzzle { Puzzle }
 import ./solver { Solver }
 import ./strategy { Exchange }
@@ -31,7 +32,7 @@ pub fn Report.summary(edit self) -> Text {
   if not winning.is_empty() {
     text.add("\nWinning plays:\n")
     for move in winning { text.add("  {@winning_text(@start, move)}\n") }
-    opening = strategy.answer(edit @solver, @start)
+    opening = @solver.winning_move(@start)
     faced = @start.after(@solver.rules, opening)
     line = "  {@winner}: {@winning_text(@start, opening)}\n"
     heading.add(", after {move_text(@solver.rules, opening)}")
@@ -47,53 +48,26 @@ pub fn Report.summary(edit self) -> Text {
   "{text}\nOne way to the end:\n{line}{@line_from(faced)}"
 }
 
-// Writes the whole strategy. Each position that the loser can face is numbered, and lists every
-// move with its answer and the position that follows.
-pub fn Report.write_proof<E>(edit self, add: fn([u8]) fails E) {
+// Writes the whole strategy.
+pub fn Report.write_proof<E>(edit self, add: fn([u8]) fails E, spots_per_page: Size = 256) {
   mover_wins = @solver.mover_wins(@start)
   @name_winner(mover_wins)
   add("{@winner} wins.\n")
-  var numbers = Map<Position, Int>(), pending = Deque<Position>(), first = @start
+  var first = @start
   if mover_wins {
-    opening = strategy.answer(edit @solver, @start)
+    opening = @solver.winning_move(@start)
     first = @start.after(@solver.rules, opening)
     add("\nStart with {@winning_text(@start, opening)}")
     add(if first.is_over() { "\n" } else { ", see 1\n" })
   }
 
   if first.is_over() { return }
-
-  numbers[first] = 1
-  pending.push_back(first)
-  while pending.pop_front() is some(faced) {
-    add("\n{numbers[faced]}. {@position_text(faced)}\n")
-    for exchange in strategy.all_exchanges(edit @solver, faced) {
-      add("  {@exchange_text(faced, exchange)}")
-      if not exchange.next.is_over() {
-        if not numbers.has(exchange.next) {
-          numbers[exchange.next] = numbers.size + 1
-          pending.push_back(exchange.next)
-        }
-
-        add(", see {numbers[exchange.next]}")
-      }
-
-      add("\n")
-    }
-  }
-}
-
-fn Report.position_text(self, faced: Position) -> Text {
-  rules = @solver.rules
-  task = if faced.on_table is some(play) { "beat {move_text(rules, :play(play))}" } else { "lead" }
-  hands =
-    "{@loser}: {cards_text(rules, faced.mover)} | {@winner}: {cards_text(rules, faced.waiter)}"
-  "{hands} | {@loser} to {task}"
+  proof.write(edit @solver, first, @winner, @loser, spots_per_page, add)
 }
 
 fn Report.line_from(edit self, lost: Position) -> Text {
   var text = "", faced = lost
-  while @solver.best_try(faced) is some(reply) {
+  while @solver.chooser.best_try(faced) is some(reply) {
     exchange = strategy.exchange(edit @solver, faced, reply)
     text.add("  {@loser}: {move_text(@solver.rules, reply)}\n")
     text.add("  {@winner}: {@answer_text(faced, exchange)}\n")

@@ -39,7 +39,7 @@ test "a proof answers every reply with a legal move, until the winner is out" (s
   invented = model.invent(edit rng)
   start = invented.deal(edit rng, 7)
   var report = report_for(invented, start)
-  report.write_proof(bytes => printed.extend(bytes))
+  report.write_proof(bytes => printed.extend(bytes), spots_per_page: rng.between(1, 3))
   text = printed.utf8_lossy()
   var sections = text.trim().split_text("\n\n").map(section => section.lines())
   if sections.remove(0) == ["Ann wins."] {

@@ -48,6 +48,11 @@ pub inline fn Rules.cards_of(self, play: Play) -> Cards {
   @shapes[play.shape].pattern << (4 * play.rank)
 }
 
+// Says whether all of the play's cards would have ranks.
+pub fn Rules.fits(self, play: Play) -> Bool {
+  play.rank + cards.highest(@shapes[play.shape].pattern) < @rank_names.size
+}
+
 // Returns the ranks at which a shape would beat what's on the table.
 pub inline fn Rules.beating_ranks(self, shape: Size, on_table: Play?) -> Ranks {
   require shape < @shapes.size

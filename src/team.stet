@@ -28,6 +28,8 @@ pub fn Team.new(rules: Rules, setup: Setup) -> Team {
   }
 }
 
+pub fn Team.mover_wins(edit self, position: Position) -> Bool { @movers_win([position])[0] }
+
 // Says, for each position, whether its mover wins.
 pub fn Team.movers_win(edit self, positions: [Position]) -> List<Bool> {
   @board.goals = positions.map(position => Goal { position })

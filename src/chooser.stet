@@ -1,0 +1,63 @@
+// Which of several moves the report shows. It takes the plainest win, or the closest try.
+import ./catalog { Catalog }
+import ./game { Move, Position }
+import ./matching
+import ./rules { Rules }
+import ./tempo { Opponent, Tempo }
+
+pub type Chooser { pub readonly rules: Rules, pub readonly catalog: Catalog, tempo: Tempo }
+
+pub fn Chooser.new(rules: Rules) -> Chooser {
+  Chooser { rules, catalog: Catalog.new(rules), tempo: Tempo.new(rules) }
+}
+
+// Returns the first of the position's moves that goes out, or else the first that's sure to win
+// without a search, if there is one. The mover has to have a win.
+pub inline fn Chooser.plain_win(self, position: Position, moves: [Move]) -> Move? {
+  if moves.size == 1 { return moves[0] }
+  for move in moves {
+    if move is :play(play) and @rules.cards_of(play) == position.mover { return move }
+  }
+
+  opponent = @tempo.opponent(position.waiter)
+  moves.first_where(move => @margin(position, move, opponent) >= 0)
+}
+
+// Returns the first move that `wins`, trying those with the highest promise first. The mover has to
+// have a win, so the last is never asked about.
+pub fn Chooser.searched_win(
+  self,
+  position: Position,
+  moves: [Move],
+  wins: fn(Move) -> Bool,
+) -> Move {
+  opponent = @tempo.opponent(position.waiter)
+  var untried = moves.map(move => (move, @promise(position, move, opponent)))
+  loop {
+    best = untried.find_max_by(each => each.1) else panic("a won position has no moves")
+    (move, _) = untried.swap_remove(best)
+    if untried.is_empty() or wins(move) { return move }
+  }
+}
+
+// Returns the move that comes closest to winning, or none if the game is over.
+pub fn Chooser.best_try(self, position: Position) -> Move? {
+  opponent = @tempo.opponent(position.waiter)
+  position.moves(@rules).max_by(move => @promise(position, move, opponent))
+}
+
+// This is 0 or more only if the move is sure to win.
+inline fn Chooser.margin(self, position: Position, move: Move, opponent: Opponent) -> Int {
+  next = position.after(@rules, move)
+  if next.is_over() { 0 } else { @tempo.margin(next.waiter, next.on_table, opponent) }
+}
+
+// A play is better if it's low, sheds many cards and doesn't spend an override. A pass ranks just
+// below the highest ordinary play.
+fn Chooser.promise(self, position: Position, move: Move, opponent: Opponent) -> Int {
+  margin = @margin(position, move, opponent)
+  :play(play) = move else return 8 * margin - 16
+  shape = @rules.shapes[play.shape]
+  extra_cards = matching.total(shape.pattern) - 1
+  8 * margin + 2 * extra_cards - play.rank - if shape.tier > 0 { 17 } else { 0 }
+}
