@@ -8,19 +8,14 @@ pub const max_searches = 16
 // A position whose winner is wanted, and how many searches are working on it.
 pub data Goal { position: Position, mover_wins: Bool? = none, searches: Int = 0 }
 
-// Which searches are at a position, as bits, and how many moves have failed there.
-pub data Sign { searches: u64 = 0, failures: Int = 0 }
-
-pub inline fn Sign.has_others(self, number: Size) -> Bool { @searches & ~(u64(1) << number) != 0 }
-pub inline fn Sign.has_earlier(self, number: Size) -> Bool { @searches.trailing_zeros() < number }
-
 pub type Board {
   pub readonly team_size: Size,
   pub losses: Losses,
   pub goals: List<Goal> = [],
 
-  // These only steer the searches, so it does no harm if two positions share one.
-  signs: Map<u64, Sign> = Map(),
+  // A bit for each search that's at a position, by its fingerprint. These only steer the searches,
+  // so it does no harm if two positions share one.
+  signs: Map<u64, u64> = Map(),
 }
 
 pub fn Board.new(team_size: Size, memo_slots: Size) -> Board {
@@ -29,16 +24,19 @@ pub fn Board.new(team_size: Size, memo_slots: Size) -> Board {
   Board { team_size, losses: Losses.new(memo_slots) }
 }
 
-pub fn Board.sign_at(self, essence: Essence) -> Sign {
-  @signs.get(essence.fingerprint()) else Sign {}
+fn Board.searches_at(self, essence: Essence) -> u64 { @signs.get(essence.fingerprint()) else 0 }
+
+pub fn Board.sign(edit self, essence: Essence, number: Size) {
+  @signs[essence.fingerprint()] = @searches_at(essence) | (u64(1) << number)
 }
 
-pub fn Board.sign(edit self, essence: Essence, number: Size, failures: Int) {
-  old = @sign_at(essence)
-  @signs[essence.fingerprint()] = Sign {
-    searches: old.searches | (u64(1) << number),
-    failures: max(old.failures, failures),
-  }
+// Says whether any search but this one is at the position.
+pub fn Board.has_others(self, essence: Essence, number: Size) -> Bool {
+  @searches_at(essence) & ~(u64(1) << number) != 0
+}
+
+pub fn Board.has_earlier(self, essence: Essence, number: Size) -> Bool {
+  @searches_at(essence).trailing_zeros() < number
 }
 
 // Forgets where the searches are.

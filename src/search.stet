@@ -3,7 +3,7 @@
 // Each move is first tried against the other player's plans, and dropped if one is sure to win.
 // Then the rest are looked up in the memo, and only then is the most promising of them searched.
 import ./batch { Batch, MoveDetails, MoveId, pass, play_id }
-import ./board { Board, Sign }
+import ./board { Board }
 import ./cards { Cards }
 import ./catalog { Kind }
 import ./game { Position }
@@ -19,11 +19,10 @@ import ./splits { Splitter }
 
 const cached_splits = 1 << 12
 const recent_slots = 1 << 12
-const least_effort_shared = 3
-const failures_to_split = 1
+const least_effort_shared = 2
 
-// This outweighs any promise.
-const nudge = 1 << 40
+// This is the promise of a move that another search is trying, so that it comes last.
+const delayed = -(1 << 40)
 
 // A move that may win, with the hand that it leaves.
 data Candidate {
@@ -44,8 +43,7 @@ data Frame {
   first_candidate: Size,
   first_choice: Size,
   searched_before: Int,
-  failures: Int = 0,
-  is_shared: Bool = false,  // Another search is there too.
+  is_shared: Bool,  // Another search is there too.
 }
 
 pub type Search {
@@ -103,7 +101,7 @@ pub simd fn Search.advance(edit self, board: Board, budget: Int) {
       continue
     } else {
       mover = @candidates[@top().cause].left.hand
-      if @top().is_shared { @take_turns(board) }
+      if @top().is_shared { @delay_taken_choices(board) }
       cause = @take_best_choice()
     }
 
@@ -117,7 +115,7 @@ pub fn Search.post(edit self, edit board: Board) {
   @verdicts.clear()
   if not @frames.is_empty() { board.goals[@goal].searches += 1 }
   for frame in @frames {
-    board.sign(@candidates[frame.cause].essence, @number, frame.failures)
+    board.sign(@candidates[frame.cause].essence, @number)
   }
 }
 
@@ -133,9 +131,7 @@ inline fn Search.catch_up(edit self, board: Board) {
 
   for depth in 0..@frames.size {
     frame = @frames[depth]
-    sign = board.sign_at(@candidates[frame.cause].essence)
-    @frames[depth].is_shared = sign.has_others(@number)
-    @frames[depth].failures = max(frame.failures, sign.failures)
+    @frames[depth].is_shared = @is_taken(board, frame.cause)
     child = @frames.get(depth + 1) else break
     tried = @candidates[frame.first_candidate..child.first_candidate]
     if tried.any(candidate => board.losses.is_lost(candidate.essence)) {
@@ -143,28 +139,23 @@ inline fn Search.catch_up(edit self, board: Board) {
       return @note_win(@close().cause)
     }
 
-    is_crowded = board.sign_at(@candidates[child.cause].essence).has_earlier(@number)
-    if is_crowded and @frames[depth].failures >= failures_to_split {
+    if board.has_earlier(@candidates[child.cause].essence, @number) {
       others = @choices[frame.first_choice..child.first_choice]
-      if others.any(choice => not @is_taken(board, choice)) {
+      if others.any(choice => not @is_taken(board, choice.candidate)) {
         @return_to(depth)
-        return @choices.push(Choice { promise: -nudge, candidate: child.cause })
+        return @choices.push(Choice { promise: delayed, candidate: child.cause })
       }
     }
   }
 }
 
-inline fn Search.is_taken(self, board: Board, choice: Choice) -> Bool {
-  board.sign_at(@candidates[choice.candidate].essence).has_others(@number)
+inline fn Search.is_taken(self, board: Board, candidate: Size) -> Bool {
+  board.has_others(@candidates[candidate].essence, @number)
 }
 
-// Once a move has failed, the rest probably will, so each search takes a different one. Until then,
-// they all follow the same move.
-fn Search.take_turns(edit self, board: Board) {
+fn Search.delay_taken_choices(edit self, board: Board) {
   for index in @top().first_choice..@choices.size {
-    if @is_taken(board, @choices[index]) {
-      @choices[index].promise = if @top().failures >= failures_to_split { -nudge } else { nudge }
-    }
+    if @is_taken(board, @choices[index].candidate) { @choices[index].promise = delayed }
   }
 }
 
@@ -201,15 +192,13 @@ inline fn Search.open(edit self, board: Board, hand: Cards, cause: Size) -> Bool
     if @is_lost(board, candidate.essence) { return true }
   }
 
-  may_be_shared = @frames.is_empty() or @top().is_shared
-  sign = if may_be_shared { board.sign_at(@candidates[cause].essence) } else { Sign {} }
+  is_shared = (@frames.is_empty() or @top().is_shared) and @is_taken(board, cause)
   @frames.push(Frame {
     cause,
     first_candidate: first,
     first_choice: @choices.size,
     searched_before: @searched - 1,
-    failures: sign.failures,
-    is_shared: sign.has_others(@number),
+    is_shared,
   })
 
   @candidate_count = end
@@ -344,9 +333,5 @@ inline fn Search.close_as_lost(edit self) {
 // The candidate leads to a position that its mover wins, so it has failed.
 inline fn Search.note_win(edit self, candidate: Size) {
   @judge.learn(@candidates[candidate].left.hand, has_won: false)
-  if @frames.is_empty() {
-    @verdicts.push(Verdict { goal: @goal, mover_wins: true })
-  } else {
-    @frames[@frames.size - 1].failures += 1
-  }
+  if @frames.is_empty() { @verdicts.push(Verdict { goal: @goal, mover_wins: true }) }
 }
