@@ -20,9 +20,29 @@ const can_reply: u8 = 64
 
 data Entry { mover: Outline, waiter: Outline, heights: Heights }
 
+// The first seven heights, up to 15, in four bits each. Most entries that won't do can be ruled out
+// by their sketches, without being fetched.
+type Sketch = u32
+
+const sketch_bits = 28
+const sketch_mask: Sketch = (1 << sketch_bits) - 1
+
+// Takes a byte for each height, and puts the later four between the first four.
+inline fn sketch_of(heights: u64) -> Sketch {
+  (u32.wrap(heights) | (u32.wrap(heights >> 32) <<% 4)) & sketch_mask
+}
+
+// Says whether none of the other's heights is greater, by a guarded subtraction of each half.
+inline fn covers(own: Sketch, other: Sketch) -> Bool {
+  (half, guards) = (u32(0x0f0f_0f0f), u32(0x8080_8080))
+  low = ((own & half) | guards) -% (other & half)
+  high = (((own >> 4) & half) | guards) -% ((other >> 4) & half)
+  low & high & guards == guards
+}
+
 // All that decides who wins a position. The tag is the outlines' hash plus a multiple of the
 // trick's code, so with the same outlines, the same tag means the same trick.
-pub type Essence { entry: Entry, pub readonly tag: u32 }
+pub type Essence { entry: Entry, pub readonly tag: u32, sketch: Sketch }
 
 // Different essences seldom have the same fingerprint.
 pub inline fn Essence.fingerprint(self) -> u64 {
@@ -39,7 +59,14 @@ pub inline fn Mover.new(bonds: Bonds, marked: Marked, top_runs: Tally) -> Mover 
 }
 
 // The positions that a batch of the waiter's moves lead to.
-pub type Essences { mover: Outline, hash: u64, waiters: Words, heights: Row, replies: u64 }
+pub type Essences {
+  mover: Outline,
+  hash: u64,
+  waiters: Words,
+  heights: Row,
+  sketches: Row,
+  replies: u64,
+}
 
 pub inline fn Mover.facing(self, bonds: Bonds, waiters: Batch) -> Essences {
   held = row(lane => min(waiters.counts[lane], 1))
@@ -59,13 +86,13 @@ pub inline fn Mover.facing(self, bonds: Bonds, waiters: Batch) -> Essences {
     if is_reply { can_reply } else { 0 }
   })
 
+  heights = row(lane => if counts[lane] == 0 { 0 } else { lanes.at(by_rank, lane, ranks[lane]) })
   Essences {
     mover: @sorted.outline,
     hash: @hash,
     waiters: lanes.words(index => bonds.outline(waiters.marks.get(index))),
-    heights: row(lane => {
-      if counts[lane] == 0 { 0 } else { lanes.at(by_rank, lane, ranks[lane]) | marks[lane] }
-    }),
+    heights: row(lane => if counts[lane] == 0 { 0 } else { heights[lane] | marks[lane] }),
+    sketches: row(lane => min(heights[lane], 15)),
     replies: masks.bitmask_x64(lane => marks[lane] != 0),
   }
 }
@@ -79,10 +106,15 @@ pub inline fn Essences.get(self, index: Int, move: MoveDetails) -> Essence {
   Essence {
     entry: Entry { mover: @mover, waiter, heights: lanes.part(@heights, index) },
     tag: u32.wrap(mix(@hash ^ waiter)) +% move.tricks[Int(@has_reply(index))] *% 0x9e37_79b9,
+    sketch: sketch_of(@sketches.load_le64(lanes.width * index)),
   }
 }
 
-pub const no_essence = Essence { entry: Entry { mover: 0, waiter: 0, heights: [0; 16] }, tag: 0 }
+pub const no_essence = Essence {
+  entry: Entry { mover: 0, waiter: 0, heights: [0; 16] },
+  tag: 0,
+  sketch: 0,
+}
 
 // Works out one position by itself.
 pub inline fn essence_of(
@@ -116,10 +148,27 @@ inline fn Entry.settles(self, other: Entry) -> Bool {
 const bucket_size = 8
 const initial_buckets = 1 << 7
 
+// Above each sketch is the logarithm of the effort that the loss took. An empty slot has 0.
+data Bucket {
+  tags: [u32; bucket_size] = [0; bucket_size],
+  sketches: [u32; bucket_size] = [0; bucket_size],
+}
+
+// Returns a bit for each slot that has the tag, and whose sketch is wanted.
+inline fn Bucket.slots_with(self, tag: u32, is_wanted: fn(Sketch) -> Bool) -> u32 {
+  var found: u32 = 0
+  for slot in 0..bucket_size {
+    found |= if (@tags[slot] == tag) & is_wanted(@sketches[slot]) { u32(1) << slot } else { 0 }
+  }
+
+  found
+}
+
+inline fn Bucket.effort(self, slot: Int) -> u32 { @sketches[slot] >> sketch_bits }
+
 // A hash table in buckets. Where it's crowded, it forgets what's cheapest to solve again.
 pub type Memo {
-  tags: List<[u32; bucket_size]>,
-  efforts: List<[u8; bucket_size]>,  // An empty slot has 0.
+  buckets: List<Bucket>,
   entries: List<Entry>,
   recorded: Int = 0,
   used: Int = 0,
@@ -134,31 +183,21 @@ pub fn Memo.new(max_slots: Size) -> Memo {
 
 fn Memo.with_buckets(count: Size, max_slots: Size) -> Memo {
   Memo {
-    tags: List.filled(count, [0; bucket_size]),
-    efforts: List.filled(count, [0; bucket_size]),
+    buckets: List.filled(count, Bucket {}),
     entries: List.filled(count * bucket_size, no_essence.entry),
     max_slots,
   }
 }
 
-inline fn Memo.bucket_of(self, tag: u32) -> Int { Int((u64(tag) << 32).mul_high(u64(@tags.size))) }
-
-// Returns a bit for each slot of the bucket that has the tag.
-inline fn Memo.slots_tagged(self, bucket: Int, tag: u32) -> u32 {
-  tags = @tags[bucket]
-  var found: u32 = 0
-  for slot in 0..bucket_size {
-    found |= if tags[slot] == tag { u32(1) << slot } else { 0 }
-  }
-
-  found
+inline fn Memo.bucket_of(self, tag: u32) -> Int {
+  Int((u64(tag) << 32).mul_high(u64(@buckets.size)))
 }
 
-pub inline fn Memo.prefetch(self, essence: Essence) { @tags.prefetch(@bucket_of(essence.tag)) }
+pub inline fn Memo.prefetch(self, essence: Essence) { @buckets.prefetch(@bucket_of(essence.tag)) }
 
 pub inline fn Memo.is_lost(self, essence: Essence) -> Bool {
   bucket = @bucket_of(essence.tag)
-  var slots = @slots_tagged(bucket, essence.tag)
+  var slots = @buckets[bucket].slots_with(essence.tag, sketch => covers(sketch, essence.sketch))
   while slots != 0 {
     if @entries[bucket * bucket_size + slots.trailing_zeros()].settles(essence.entry) {
       return true
@@ -173,18 +212,20 @@ pub inline fn Memo.is_lost(self, essence: Essence) -> Bool {
 pub inline fn Memo.record_loss(edit self, essence: Essence, positions_searched: Int) {
   require positions_searched > 0
 
-  @insert(essence, u8(u64(positions_searched).bit_width()))
-  if 2 * @used > @entries.size and @entries.size < @max_slots { @grow() }
+  @insert(essence, u32(min(u64(positions_searched).bit_width(), 15)))
+  if 4 * @used > 3 * @entries.size and @entries.size < @max_slots { @grow() }
 }
 
-inline fn Memo.insert(edit self, essence: Essence, effort: u8) {
-  bucket = @bucket_of(essence.tag)
-  var slots = @slots_tagged(bucket, essence.tag)
+inline fn Memo.insert(edit self, essence: Essence, effort: u32) {
+  index = @bucket_of(essence.tag)
+  edit bucket = @buckets[index]
+  edit entries = @entries[index * bucket_size..(index + 1) * bucket_size]
+  var slots = bucket.slots_with(essence.tag, sketch => covers(essence.sketch, sketch & sketch_mask))
   while slots != 0 {
     slot = slots.trailing_zeros()
-    if essence.entry.settles(@entries[bucket * bucket_size + slot]) {
-      @entries[bucket * bucket_size + slot] = essence.entry
-      @efforts[bucket][slot] = max(@efforts[bucket][slot], effort)
+    if essence.entry.settles(entries[slot]) {
+      entries[slot] = essence.entry
+      bucket.sketches[slot] = essence.sketch | (max(bucket.effort(slot), effort) << sketch_bits)
       return
     }
 
@@ -194,27 +235,27 @@ inline fn Memo.insert(edit self, essence: Essence, effort: u8) {
   // Slots with the least effort take turns to go.
   @recorded += 1
   turn = @recorded & (bucket_size - 1)
-  efforts = @efforts[bucket]
-  var least = u16.max_value()
+  var least = u32.max_value()
   for slot in 0..bucket_size {
-    least = min(least, (u16(efforts[slot]) << 3) | u16(slot ^ turn))
+    least = min(least, (bucket.effort(slot) << 3) | u32(slot ^ turn))
   }
 
   chosen = Int(least & 7) ^ turn
   @used += Int(least < 8)
-  @tags[bucket][chosen] = essence.tag
-  @efforts[bucket][chosen] = effort
-  @entries[bucket * bucket_size + chosen] = essence.entry
+  bucket.tags[chosen] = essence.tag
+  bucket.sketches[chosen] = essence.sketch | (effort << sketch_bits)
+  entries[chosen] = essence.entry
 }
 
 simd fn Memo.grow(edit self) {
-  larger = Memo.with_buckets(2 * @tags.size, @max_slots)
+  larger = Memo.with_buckets(2 * @buckets.size, @max_slots)
   smaller = replace(edit self, larger)
-  for bucket, efforts in smaller.efforts {
-    for slot, effort in efforts {
-      if effort == 0 { continue }
-      entry = smaller.entries[bucket * bucket_size + slot]
-      @insert(Essence { entry, tag: smaller.tags[bucket][slot] }, effort)
+  for index, bucket in smaller.buckets {
+    for slot in 0..bucket_size {
+      if bucket.effort(slot) == 0 { continue }
+      entry = smaller.entries[index * bucket_size + slot]
+      sketch = bucket.sketches[slot] & sketch_mask
+      @insert(Essence { entry, tag: bucket.tags[slot], sketch }, bucket.effort(slot))
     }
   }
 }

@@ -45,7 +45,7 @@ test "a full memo stays at its limit" {
   var memo = Memo.new(2048)
   for n in 1..10_000 {
     entry = Entry { mover: u64(n), waiter: 1, heights: [0; 16] }
-    essence = Essence { entry, tag: u32.wrap(mix(u64(n))) }
+    essence = Essence { entry, tag: u32.wrap(mix(u64(n))), sketch: 0 }
     memo.record_loss(essence, 1)
     expect memo.is_lost(essence)
   }

@@ -114,9 +114,7 @@ pub fn Search.post(edit self, edit board: Board) {
   for verdict in @verdicts { board.goals[verdict.goal].mover_wins = verdict.mover_wins }
   @verdicts.clear()
   if not @frames.is_empty() { board.goals[@goal].searches += 1 }
-  for frame in @frames {
-    board.sign(@candidates[frame.cause].essence, @number)
-  }
+  for frame in @frames { board.sign(@candidates[frame.cause].essence, @number) }
 }
 
 pub fn Search.stop(edit self) {
