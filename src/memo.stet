@@ -178,10 +178,7 @@ pub type Memo {
 pub fn Memo.new(max_slots: Size) -> Memo {
   require max_slots.is_power_of_two(), max_slots >= bucket_size
 
-  Memo.with_buckets(min(initial_buckets, max_slots / bucket_size), max_slots)
-}
-
-fn Memo.with_buckets(count: Size, max_slots: Size) -> Memo {
+  count = min(initial_buckets, max_slots / bucket_size)
   Memo {
     buckets: List.filled(count, Bucket {}),
     entries: List.filled(count * bucket_size, no_essence.entry),
@@ -247,15 +244,20 @@ inline fn Memo.insert(edit self, essence: Essence, effort: u32) {
   entries[chosen] = essence.entry
 }
 
+// Splits each bucket in two, from the last down, so that no second table is needed.
 simd fn Memo.grow(edit self) {
-  larger = Memo.with_buckets(2 * @buckets.size, @max_slots)
-  smaller = replace(edit self, larger)
-  for index, bucket in smaller.buckets {
+  count = @buckets.size
+  @buckets.grow_to(2 * count, Bucket {})
+  @entries.grow_to(2 * count * bucket_size, no_essence.entry)
+  for done in 0..count {
+    index = count - 1 - done
+    bucket = replace(edit @buckets[index], Bucket {})
     for slot in 0..bucket_size {
       if bucket.effort(slot) == 0 { continue }
-      entry = smaller.entries[index * bucket_size + slot]
-      sketch = bucket.sketches[slot] & sketch_mask
-      @insert(Essence { entry, tag: bucket.tags[slot], sketch }, bucket.effort(slot))
+      half = @bucket_of(bucket.tags[slot])
+      @buckets[half].tags[slot] = bucket.tags[slot]
+      @buckets[half].sketches[slot] = bucket.sketches[slot]
+      @entries[half * bucket_size + slot] = @entries[index * bucket_size + slot]
     }
   }
 }

@@ -41,11 +41,15 @@ test "a loss carries over to lower cards, and not to higher ones" {
   expect not memo.is_lost(led("1 5", "3 5")) and not memo.is_lost(led("4 6", "3 5"))
 }
 
+fn numbered(n: Int) -> Essence {
+  entry = Entry { mover: u64(n), waiter: 1, heights: [0; 16] }
+  Essence { entry, tag: u32.wrap(mix(u64(n))), sketch: 0 }
+}
+
 test "a full memo stays at its limit" {
   var memo = Memo.new(2048)
   for n in 1..10_000 {
-    entry = Entry { mover: u64(n), waiter: 1, heights: [0; 16] }
-    essence = Essence { entry, tag: u32.wrap(mix(u64(n))), sketch: 0 }
+    essence = numbered(n)
     memo.record_loss(essence, 1)
     expect memo.is_lost(essence)
   }
@@ -68,4 +72,12 @@ test "whatever the memo recalls, the model agrees" (seed: u64) {
   for state, wins in known {
     if wins { expect not memo.is_lost(essence_at(rules, state.position())) }
   }
+}
+
+test "growing forgets nothing" {
+  var memo = Memo.new(1 << 12)
+  essences = List.filled_by(300, n => numbered(n + 1))
+  for essence in essences { memo.record_loss(essence, 1) }
+  memo.grow()
+  expect essences.all(essence => memo.is_lost(essence))
 }

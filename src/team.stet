@@ -11,7 +11,7 @@ import ./search { Search }
 // ones spend less time between rounds.
 const longest_round = 40
 
-// The default memo takes about 310 MB when it's full.
+// The default memo takes about 340 MB when it's full.
 pub data Setup { searches: Size = 1, memo_slots: Size = 1 << 23, first_round: Size = 120 }
 
 // The padding keeps two cores from writing to the same cache line.
