@@ -128,7 +128,7 @@ pub inline fn Batch.new(
 
   (a, b, c, d) = (details[moves[0]], details[moves[1]], details[moves[2]], details[moves[3]])
   played = [a.played, b.played, c.played, d.played]
-  marks = splitter.bonds.mark_each(lanes.words(move => hand -% played[move]))
+  marks = splitter.bonds.mark_each(lanes.words(move => cards.without(hand, played[move])))
   bonded = lanes.words(move => marks.get(move).bonded())
   first = splitter.summary(bonded[0])
   second = splitter.summary(bonded[1])

@@ -87,10 +87,12 @@ inline fn weigh(weights: Weights, factor: Factor, amount: Int) -> Int {
 }
 
 fn worth_of(weights: Weights, kind: Kind, rank: Rank) -> i16 {
+  // An override with few cards of each rank is too common to hoard.
+  is_worth_saving = kind.tier > 0 and (kind.size > kind.length + 2 or kind.named != 0)
   i16(
     weigh(weights, :single, Int(kind.size == 1))
       + weigh(weights, :pair, Int(kind.pattern == 2))
-      + weigh(weights, :override, Int(kind.tier > 0))
+      + weigh(weights, :override, Int(is_worth_saving))
       + weigh(weights, :cards_played, kind.size)
       + weigh(weights, :rank, rank)
   )
