@@ -1,4 +1,4 @@
-# A whole deal from a deck with two jokers. It takes about a second.
+# A whole deal from a deck with two jokers.
 ranks: 3 4 5 6 7 8 9 10 J Q K A | 2 | joker Joker
 allow single: set 1
 allow pair: set 2

@@ -169,6 +169,11 @@ inline fn whole_digits(ranks: Ranks) -> u64 { times_15(ranks >> 3) }
 //
 // Each rank moves down by the number of gaps below it, a bit of that number at a time.
 pub inline fn close_gaps(marked: u64) -> u64 {
+  // If no gap has a guard bit, that's the same as removing them one by one.
+  claim if marked & cards.all_ranks & ~cards.ranks_with(marked, 1) == 0 {
+    result == one_gap_at_a_time(marked)
+  } by bits
+
   held = cards.ranks_with(marked, 1) >> 3
   var word = marked
   var distances = ((held ^ 0x1111_1111_1111_1111) *% 0x1111_1111_1111_1110) & times_15(held)
@@ -184,6 +189,15 @@ pub inline fn close_gaps(marked: u64) -> u64 {
 inline fn remove_gap(word: u64, gap: cards.Rank) -> u64 {
   below = cards.one_card(gap) - 1
   (word & below) | ((word >> 4) & ~below)
+}
+
+spec fn one_gap_at_a_time(marked: u64) -> u64 {
+  var word = marked
+  for above in 0..16 {
+    if cards.count(word, 15 - above) == 0 { word = remove_gap(word, 15 - above) }
+  }
+
+  word
 }
 
 // Removing a gap neither creates nor destroys a run of any size, unless a link leads into the gap.

@@ -33,6 +33,13 @@ fn follow_answer(invented: Game, state: State, printed: Str, edit promised: Map<
   }
 }
 
+fn heading(faced: State, winner: Str, loser: Str) -> Text {
+  own = faced.mover.map(rank => "{rank}").join(" ")
+  others = faced.waiter.map(rank => "{rank}").join(" ")
+  task = if faced.last is none { "lead" } else { "beat {spelled(faced)}" }
+  "{loser}: {own} | {winner}: {others} | {loser} to {task}"
+}
+
 // This needs no solver to judge by: if every reply is answered until the winner is out, it's a win.
 test "a proof answers every reply with a legal move, until the winner is out" (seed: u64) {
   var rng = random.new(seed), printed = List<u8>(), promised = Map<Int, State>()
@@ -42,7 +49,13 @@ test "a proof answers every reply with a legal move, until the winner is out" (s
   report.write_proof(bytes => printed.extend(bytes), spots_per_page: rng.between(1, 3))
   text = printed.utf8_lossy()
   var sections = text.trim().split_text("\n\n").map(section => section.lines())
-  if sections.remove(0) == ["Ann wins."] {
+  (winner, loser) = if sections.remove(0) == ["Ann wins."] {
+    ("Ann", "Bob")
+  } else {
+    ("Bob", "Ann")
+  }
+
+  if winner == "Ann" {
     follow_answer(invented, start, sections.remove(0)[0].trim_prefix("Start with "), edit promised)
   } else {
     expect text.starts_with("Bob wins.\n")
@@ -50,7 +63,7 @@ test "a proof answers every reply with a legal move, until the winner is out" (s
   }
 
   for index, lines in sections {
-    expect lines[0].starts_with("{index + 1}. ")
+    expect lines[0] == "{index + 1}. {heading(promised[index + 1], winner, loser)}"
     replies = invented.next_states(promised[index + 1])
     expect lines.size == replies.size + 1
     for at, replied in replies {
@@ -81,4 +94,20 @@ test "the line to the end is legal, takes turns, and ends with the winner out" (
   }
 
   expect state.waiter.is_empty() and text.starts_with("{player} wins.")
+}
+
+test "a proof calls a pass necessary when there are plays and they all lose" (seed: u64) {
+  var rng = random.new(seed), printed = List<u8>(), known = Map<State, Bool>()
+  invented = model.invent(edit rng)
+  start = invented.deal(edit rng, 6)
+  if invented.mover_wins(start, edit known) { return }
+  var report = report_for(invented, start)
+  report.write_proof(bytes => printed.extend(bytes))
+  text = printed.utf8_lossy()
+  lines = text.lines()
+  for at, replied in invented.next_states(start) {
+    plays = invented.next_states(replied).filter(next => next.last is not none)
+    all_lose = plays.all(next => invented.mover_wins(next, edit known))
+    expect lines[3 + at].contains("(necessary)") == (all_lose and not plays.is_empty())
+  }
 }

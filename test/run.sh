@@ -26,7 +26,7 @@ expect_text out 'single Q -> pass (necessary)'
 expect_exit 0 "$PROGRAM" - 8 Q 2 < "$puzzles/patience.txt"
 expect_text out 'Bob wins.'
 
-# A whole deal. The limit is far above its usual second, and far below a search with no shortcuts.
+# A whole deal. The limit is far above its usual time, and far below a search with no shortcuts.
 expect_exit 0 timeout 50 "$PROGRAM" "$puzzles/full-deal.txt"
 cat > expected <<'END'
 Ann wins.
@@ -46,6 +46,16 @@ Winning plays:
 
 END
 head -n 15 out | diff expected -
+
+# Every byte is the same on any number of cores. The sums are from the plain, one-core solver.
+for cores in 1 2 4 7; do
+  expect_exit 0 env STET_CORES=$cores timeout 50 "$PROGRAM" "$puzzles/full-deal.txt"
+  cksum < out > sum
+  expect_text sum '3653464713 596'
+  expect_exit 0 env STET_CORES=$cores timeout 50 "$PROGRAM" --proof "$puzzles/full-deal.txt"
+  cksum < out > sum
+  expect_text sum '2686035399 7465471'
+done
 
 # The fullest hands that fit in a word: seven cards of each of sixteen ranks.
 ranks='a b c d e f g h i j k l m n o p'
