@@ -13,34 +13,34 @@ import ./splits { Summary }
 // B" is how many of A can each beat a different one of B. Singles and pairs are those that are left
 // when runs are taken out most tidily, and the lowest single isn't counted as beaten.
 table Factor                 | leading: i16 | following: i16 {
-  singles_over_singles       | 427          | 565
-  run_plays                  | -282         | -62
-  cards_over_singles         | 303          | 685
-  run_clutter                | -269         | -143
-  rival_cards_over_singles   | 11           | -353
-  overriding_runs            | 48           | 382
-  rival_singles_over_singles | -545         | -265
-  fewest_run_plays           | -24          | -82
-  rival_cards_over_cards     | -139         | -55
-  links                      | -129         | -5
-  pairs_over_pairs           | 10           | 338
-  free_ranks                 | -895         | -393
-  rival_pairs_over_pairs     | -189         | -301
-  free_sets                  | 197          | 27
-  cards_over_rival_top       | 284          | 240
-  overriding_sets            | 114          | 318
-  pass                       | 0            | -1507
-  single                     | 189          | 495
-  pair                       | 313          | 41
-  override                   | -390         | -1610
-  cards_played               | 72           | 46
-  rank                       | 35           | 13
-  lower_ranks                | -299         | -93
-  copies_held                | 187          | -131
-  higher_singles             | -271         | -147
-  has_reply                  | 466          | 134
-  wins                       | 25           | 55
-  losses                     | -2           | -30
+  singles_over_singles       | 534          | 462
+  run_plays                  | -288         | -136
+  cards_over_singles         | 249          | 821
+  run_clutter                | -406         | -234
+  rival_cards_over_singles   | 193          | -359
+  overriding_runs            | 119          | 433
+  rival_singles_over_singles | -444         | -110
+  fewest_run_plays           | 28           | -72
+  rival_cards_over_cards     | -52          | -138
+  links                      | -143         | 67
+  pairs_over_pairs           | 92           | 128
+  free_ranks                 | -1038        | -448
+  rival_pairs_over_pairs     | -113         | -285
+  free_sets                  | -18          | 30
+  cards_over_rival_top       | 224          | 226
+  overriding_sets            | 41           | 177
+  pass                       | 0            | -1536
+  single                     | 209          | 601
+  pair                       | 351          | -41
+  override                   | -569         | -1791
+  cards_played               | 75           | 73
+  rank                       | 44           | -2
+  lower_ranks                | -322         | -78
+  copies_held                | 94           | -138
+  higher_singles             | -182         | -120
+  has_reply                  | 423          | 27
+  wins                       | 37           | 15
+  losses                     | -18          | -4
 }
 
 const factor_count = 32

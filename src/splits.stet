@@ -2,7 +2,6 @@
 //
 // Only the bonded ranks matter, which are those of such combinations. Many hands have the same
 // cards there, so what's found is cached, and is worked out from what's cached for fewer cards.
-import hint
 import ./cards { Cards, Copies, Rank }
 import ./catalog { Catalog, Kind }
 import ./lanes { Row }
@@ -134,7 +133,6 @@ inline fn clutter(hand: Cards) -> Int {
 
 // Either some combination starts at the lowest rank, or that rank's cards are left over.
 simd fn Splitter.fill(edit self, place: Size, bonded: Cards) {
-  hint.no_inline()
   if bonded == 0 {
     @cache[place] = Splits {}
     return
