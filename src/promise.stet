@@ -13,34 +13,34 @@ import ./splits { Summary }
 // B" is how many of A can each beat a different one of B. Singles and pairs are those that are left
 // when runs are taken out most tidily, and the lowest single isn't counted as beaten.
 table Factor                 | leading: i16 | following: i16 {
-  singles_over_singles       | 534          | 462
-  run_plays                  | -288         | -136
-  cards_over_singles         | 249          | 821
-  run_clutter                | -406         | -234
-  rival_cards_over_singles   | 193          | -359
-  overriding_runs            | 119          | 433
-  rival_singles_over_singles | -444         | -110
-  fewest_run_plays           | 28           | -72
-  rival_cards_over_cards     | -52          | -138
-  links                      | -143         | 67
-  pairs_over_pairs           | 92           | 128
-  free_ranks                 | -1038        | -448
-  rival_pairs_over_pairs     | -113         | -285
-  free_sets                  | -18          | 30
-  cards_over_rival_top       | 224          | 226
-  overriding_sets            | 41           | 177
-  pass                       | 0            | -1536
-  single                     | 209          | 601
-  pair                       | 351          | -41
-  override                   | -569         | -1791
-  cards_played               | 75           | 73
-  rank                       | 44           | -2
-  lower_ranks                | -322         | -78
-  copies_held                | 94           | -138
-  higher_singles             | -182         | -120
-  has_reply                  | 423          | 27
-  wins                       | 37           | 15
-  losses                     | -18          | -4
+  singles_over_singles       | 572          | 468
+  run_plays                  | -247         | -219
+  cards_over_singles         | 222          | 886
+  run_clutter                | -427         | -253
+  rival_cards_over_singles   | 109          | -339
+  overriding_runs            | 78           | 506
+  rival_singles_over_singles | -387         | -53
+  fewest_run_plays           | 4            | -12
+  rival_cards_over_cards     | -111         | -93
+  links                      | -167         | 93
+  pairs_over_pairs           | 51           | 117
+  free_ranks                 | -1088        | -512
+  rival_pairs_over_pairs     | -105         | -247
+  free_sets                  | -46          | 96
+  cards_over_rival_top       | 169          | 213
+  overriding_sets            | 24           | 140
+  pass                       | 0            | -1556
+  single                     | 159          | 543
+  pair                       | 332          | -70
+  override                   | -709         | -1851
+  cards_played               | 59           | 87
+  rank                       | 45           | -5
+  lower_ranks                | -333         | -69
+  copies_held                | 33           | -109
+  higher_singles             | -186         | -124
+  has_reply                  | 481          | 173
+  wins                       | 28           | 20
+  losses                     | -15          | -9
 }
 
 const factor_count = 32
