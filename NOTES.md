@@ -1,9 +1,8 @@
 # Notes
 
 ## Open questions about the spec
-- **How large is a "full ending"?** It's taken to be up to about 17 cards a hand, which is a third
-  of a deck each. Larger hands are accepted, but the time grows steeply, and half a deck each is
-  usually out of reach.
+- **How large is a "full ending"?** It's taken to be up to about 20 cards a hand, as in the
+  columnist's batch. Larger hands are accepted, but the time grows steeply.
 - **What do "the rules" say about a pass?** It's taken that a player may pass whenever there's a
   play to beat, even with one that would beat it, and that the other player then leads anything.
   A puzzle can't choose another rule.
@@ -30,6 +29,7 @@
 - An override can be led.
 - There's no deck, so the hands and the table aren't checked against one. A hand can't start empty.
 - Only one winning play is followed up: one that goes out if there is one, and otherwise the first
-  that the search finds. It isn't always the quickest win, and the loser's moves in the sample line
+  in a fixed order of preference. It isn't always the quickest win, and the loser's moves in the sample line
   aren't always the longest defense.
+- The output is the same on every run, however many cores there are.
 - If the moves on the command line end the game, only the winner is printed.

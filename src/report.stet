@@ -49,7 +49,7 @@ pub fn Report.summary(edit self) -> Text {
 }
 
 // Writes the whole strategy.
-pub fn Report.write_proof<E>(edit self, add: fn([u8]) fails E, spots_per_page: Size = 256) {
+pub fn Report.write_proof<E>(edit self, add: fn([u8]) fails E, spots_per_page: Size = 128) {
   mover_wins = @solver.mover_wins(@start)
   @name_winner(mover_wins)
   add("{@winner} wins.\n")
