@@ -1,6 +1,7 @@
 // The hands that four moves leave, with what the search needs to know about each.
 import ./cards { Cards, Rank, Ranks }
 import ./catalog { Catalog, Kind }
+import ./game { Move }
 import ./lanes { Lane, Row, Words, batch_size, row }
 import ./matching { Tally, above_each_rank, each_digit }
 import ./outline { Marks }
@@ -17,6 +18,10 @@ pub inline fn play_id(shape: Size, rank: Rank) -> MoveId { 1 + cards.max_ranks *
 pub inline fn play_of(move: MoveId) -> Play? {
   if move == pass { return none }
   Play { shape: (move - 1) / cards.max_ranks, rank: (move - 1) % cards.max_ranks }
+}
+
+pub fn move_of(move: MoveId) -> Move {
+  if play_of(move) is some(play) { :play(play) } else { :pass }
 }
 
 // The bytes that describe a move. Those that name a rank have 255 if they don't apply.

@@ -5,7 +5,11 @@ import ./matching
 import ./rules { Rules }
 import ./tempo { Opponent, Tempo }
 
-pub type Chooser { pub readonly rules: Rules, pub readonly catalog: Catalog, tempo: Tempo }
+pub type Chooser {
+  pub readonly rules: Rules,
+  pub readonly catalog: Catalog,
+  pub readonly tempo: Tempo,
+}
 
 pub fn Chooser.new(rules: Rules) -> Chooser {
   Chooser { rules, catalog: Catalog.new(rules), tempo: Tempo.new(rules) }
@@ -19,6 +23,10 @@ pub inline fn Chooser.plain_win(self, position: Position, moves: [Move]) -> Move
     if move is :play(play) and @rules.cards_of(play) == position.mover { return move }
   }
 
+  @sure_win(position, moves)
+}
+
+pub inline fn Chooser.sure_win(self, position: Position, moves: [Move]) -> Move? {
   opponent = @tempo.opponent(position.waiter)
   moves.first_where(move => @margin(position, move, opponent) >= 0)
 }
@@ -54,7 +62,7 @@ inline fn Chooser.margin(self, position: Position, move: Move, opponent: Opponen
 
 // A play is better if it's low, sheds many cards and doesn't spend an override. A pass ranks just
 // below the highest ordinary play.
-fn Chooser.promise(self, position: Position, move: Move, opponent: Opponent) -> Int {
+pub fn Chooser.promise(self, position: Position, move: Move, opponent: Opponent) -> Int {
   margin = @margin(position, move, opponent)
   :play(play) = move else return 8 * margin - 16
   shape = @rules.shapes[play.shape]

@@ -130,8 +130,7 @@ fn Page.settle(edit self, edit solver: Solver, edit numbering: Numbering) {
 }
 
 fn Line.search(edit self, edit solver: Solver, faced: Position) {
-  reply: Move = if batch.play_of(@reply) is some(play) { :play(play) } else { :pass }
-  replied = faced.after(solver.rules, reply)
+  replied = faced.after(solver.rules, batch.move_of(@reply))
   answer = solver.winning_move(replied)
   @next = spot_of(replied.after(solver.rules, answer))
   is_necessary = strategy.is_necessary_pass(edit solver, replied, answer)

@@ -6,6 +6,7 @@ import ./batch { Batch, MoveDetails, MoveId, pass, play_id }
 import ./board { Board }
 import ./cards { Cards }
 import ./catalog { Kind }
+import ./chooser { Chooser }
 import ./game { Position }
 import ./lanes { batch_size }
 import ./losses { Findings }
@@ -52,6 +53,7 @@ pub type Search {
   splitter: Splitter,
   plans: Plans,
   judge: Judge,
+  chooser: Chooser,
   recent: Memo,
   moves: List<MoveId> = [],
   frames: List<Frame> = [],
@@ -76,6 +78,7 @@ pub fn Search.new(rules: Rules, number: Size) -> Search {
     details: batch.all_moves(splitter.catalog),
     judge: Judge.new(splitter.catalog),
     splitter,
+    chooser: Chooser.new(rules),
     plans: Plans.new(),
     recent: Memo.new(recent_slots),
   }
@@ -184,6 +187,10 @@ inline fn Search.open(edit self, board: Board, hand: Cards, cause: Size) -> Bool
   next = Mover.new(@splitter.bonds, waiter, @splitter.cache[place].summary.top_runs)
   if @list_moves(hand, last_move) { return true }
 
+  // The plans and the judge know too little about a very large hand, so the chooser helps.
+  is_large = matching.total(hand) > splits.most_cards_tried
+  if is_large and @has_sure_win(@position_at(hand, cause)) { return true }
+
   first = @candidate_count
   end = @write_candidates(board, hand, next, matchup)
   for candidate in @candidates[first..end] {
@@ -206,7 +213,25 @@ inline fn Search.open(edit self, board: Board, hand: Cards, cause: Size) -> Bool
     @choices.push(Choice { promise, candidate: index })
   }
 
+  if is_large { @weigh_large_hand(@position_at(hand, cause)) }
   false
+}
+
+fn Search.position_at(self, hand: Cards, cause: Size) -> Position {
+  Candidate { left, move, .. } = @candidates[cause]
+  Position { mover: hand, waiter: left.hand, on_table: batch.play_of(move) }
+}
+
+fn Search.has_sure_win(self, position: Position) -> Bool {
+  @chooser.sure_win(position, @moves.map(move => batch.move_of(move))) is not none
+}
+
+fn Search.weigh_large_hand(edit self, position: Position) {
+  opponent = @chooser.tempo.opponent(position.waiter)
+  for index in @top().first_choice..@choices.size {
+    move = batch.move_of(@candidates[@choices[index].candidate].move)
+    @choices[index].promise = @chooser.promise(position, move, opponent)
+  }
 }
 
 // Writes the listed moves that no plan is sure to beat, past the stack's top. Returns where they

@@ -13,7 +13,7 @@ pub const ways_kept = 4
 pub const runs_listed = 3
 
 // With more bonded cards than this, there are too many ways to try, and only one is followed.
-const most_cards_tried = 28
+pub const most_cards_tried = 28
 
 // One way to take combinations out of some cards.
 pub data Way {

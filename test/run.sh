@@ -65,6 +65,21 @@ expect_exit 0 timeout 50 "$PROGRAM" in
 expect_text out 'Ann wins.'
 expect_text out '(out)'
 
+# The same hand with runs, which has too many ways to be split for the search to try them all.
+cat > in <<END
+ranks: $ranks
+allow single: set 1
+allow pair: set 2
+allow s: run 3+
+allow t: run 2+ of 2
+override bomb: set 4
+hand Ann: $hand
+hand Bob: a a b c d e e f k k l p
+END
+expect_exit 0 timeout 100 "$PROGRAM" in
+cksum < out > sum
+expect_text sum '3047505498 7275'
+
 expect_exit 2 "$PROGRAM" missing
 expect_text err 'no such file or folder'
 
