@@ -14,8 +14,6 @@ pub inline fn Findings.add(edit self, essence: Essence, effort: Int) {
   @shards[shard_of(essence)].push(Loss { essence, effort })
 }
 
-pub fn Findings.size(self) -> Int { @shards.sum(found => found.size) }
-
 pub fn Findings.clear(edit self) {
   for edit found in @shards { found.clear() }
 }
