@@ -19,9 +19,15 @@ test "a ladder finds the model's combinations" (seed: u64) {
 
 test "moves are listed in the rules' order, whatever order the rules are in" (seed: u64) {
   var rng = random.new(seed), moves = List<Move>()
-  var invented = model.invent(edit rng)
-  if rng.chance(0.5) { rng.shuffle(edit invented.kinds) }
-  catalog = Catalog.new(invented.rules())
+  var invented = model.invent(edit rng), rules = invented.rules()
+  if rng.chance(0.5) {
+    var order = List.filled_by(rules.shapes.size, index => index)
+    rng.shuffle(edit order)
+    invented.kinds = order.map(index => invented.kinds[index])
+    rules.shapes = order.map(index => rules.shapes[index])
+  }
+
+  catalog = Catalog.new(rules)
   for _ in 0..10 {
     state = invented.deal(edit rng, 20)
     catalog.list_moves(state.position(), edit moves)

@@ -1,12 +1,19 @@
 // A slow and plain version of the game, written from the spec's words. It keeps a hand as a list of
 // ranks, and shares no logic with the program. The tests use it to judge invented games.
 import random
-import ./cards { Cards, Ranks }
+import ./cards { Cards }
 import ./game { Move, Position }
-import ./rules { Form, Play, Rules, Shape }
+import ./puzzle { Puzzle }
+import ./rules { Play, Rules }
 
 // A combination is the named ranks, or if there are none, `copies` each of `length` ranks in a row.
-pub data Kind { copies: Int = 1, length: Int = 1, named: List<Int> = [], tier: Int = 0 }
+pub data Kind {
+  copies: Int = 1,
+  length: Int = 1,
+  named: List<Int> = [],
+  overrides: Bool = false,
+  line: Int = 0,  // Which of the puzzle's lines of combinations has it.
+}
 
 // A run can't go on from a rank that's in `breaks`.
 pub data Game { rank_count: Int, breaks: List<Int>, kinds: List<Kind> }
@@ -40,9 +47,12 @@ pub fn without(hand: [Int], ranks: [Int]) -> List<Int> {
   left
 }
 
-fn Game.beats(self, laid: Laid, last: Laid) -> Bool {
+pub fn Game.beats(self, laid: Laid, last: Laid) -> Bool {
   if laid.kind == last.kind { return laid.ranks[0] > last.ranks[0] }
-  @kinds[laid.kind].tier > @kinds[last.kind].tier
+  (own, other) = (@kinds[laid.kind], @kinds[last.kind])
+  if not own.overrides { return false }
+  if own.line == other.line { return laid.ranks.size > last.ranks.size }
+  not other.overrides or own.line > other.line
 }
 
 // Returns each state that one move can lead to. After a pass, `last` is none.
@@ -72,30 +82,78 @@ pub fn Game.mover_wins(self, state: State, edit known: Map<State, Bool>) -> Bool
 // Invents a game. Most have few ranks, so that small hands make many combinations.
 pub fn invent(edit rng: random.Rng) -> Game {
   rank_count = if rng.chance(0.2) { 16 } else { rng.between(3, 9) }
-  var kinds: List<Kind> = [Kind {}], overrides = List<Kind>(), breaks = List<Int>()
+  invent_with(edit rng, rank_count, has_many_runs: rng.chance(0.15))
+}
+
+// A game with many runs has more kinds of them than the search has slots for.
+pub fn invent_with(edit rng: random.Rng, rank_count: Int, has_many_runs: Bool) -> Game {
+  var kinds: List<Kind> = [Kind {}], breaks = List<Int>()
   for rank in 0..rank_count {
-    if rng.chance(0.1) { breaks.push(rank) }
+    if rng.chance(if has_many_runs { 0.03 } else { 0.1 }) { breaks.push(rank) }
   }
 
-  for size in 1..=4 {
-    if size > 1 and rng.chance(0.6) { kinds.push(Kind { copies: size }) }
-    if size > 1 and rng.chance(0.15) { overrides.push(Kind { copies: size }) }
-    if size < 3 and rng.chance(0.6) {
-      shortest = rng.between(2, 4)
-      for length in shortest..=shortest + rng.below(3) { kinds.push(Kind { copies: size, length }) }
+  for size in 2..=7 {
+    if rng.chance(if size <= 4 { 0.6 } else { 0.3 }) { kinds.push(Kind { copies: size }) }
+  }
+
+  for size in 1..=7 {
+    if has_many_runs and size <= 5 {
+      for length in 2..=if size == 1 { 16 } else { 5 } { kinds.push(Kind { copies: size, length }) }
+    } else if rng.chance(if size <= 2 { 0.6 } else if size == 3 { 0.4 } else { 0.1 }) {
+      kinds.append(invent_runs(edit rng, size, overrides: false))
     }
   }
 
-  if rng.chance(0.15) { overrides.push(Kind { length: 3 }) }
-  if rng.chance(0.02) { overrides.push(Kind {}) }
-  for _ in 0..rng.below(3) {
-    kind = Kind { named: deal_hand(edit rng, rank_count, rng.between(1, 3)) }
-    if rng.chance(0.8) { overrides.push(kind) } else { kinds.push(kind) }
+  for size in 1..=7 {
+    if rng.chance(if size == 1 { 0.02 } else { 0.15 }) {
+      kinds.push(Kind { copies: size, overrides: true })
+    }
   }
 
-  rng.shuffle(edit overrides)
-  for index, kind in overrides { kinds.push(Kind { ..kind, tier: index + 1 }) }
-  Game { rank_count, breaks, kinds }
+  for size in 1..=3 {
+    if rng.chance(0.15) { kinds.append(invent_runs(edit rng, size, overrides: true)) }
+  }
+
+  // The reader refuses the same named cards twice, unless just one of the two overrides.
+  for _ in 0..rng.below(3) {
+    named = deal_hand(edit rng, rank_count, rng.between(1, 3))
+    _ = kinds.push_unique(Kind { named, overrides: rng.chance(0.8) })
+  }
+
+  Game { rank_count, breaks, kinds: put_on_lines(edit rng, kinds) }
+}
+
+// Now and then a length is left out of the middle.
+fn invent_runs(edit rng: random.Rng, size: Int, overrides: Bool) -> List<Kind> {
+  shortest = rng.between(2, if size <= 2 { 4 } else { 3 })
+  longest = if rng.chance(0.1) { 16 } else { shortest + rng.below(3) }
+  var runs = List<Kind>()
+  for length in shortest..=longest {
+    if length == shortest or rng.chance(0.9) { runs.push(Kind { copies: size, length, overrides }) }
+  }
+
+  runs
+}
+
+// Most sizes share a line with the size before them. The lines come in any order.
+fn put_on_lines(edit rng: random.Rng, kinds: [Kind]) -> List<Kind> {
+  var lines = List<List<Kind>>(), placed = List<Kind>()
+  for index, kind in kinds {
+    if index == 0 or kinds[index - 1].next_size() != kind or rng.chance(0.3) { lines.push([]) }
+    lines[lines.size - 1].push(kind)
+  }
+
+  rng.shuffle(edit lines)
+  for line, sizes in lines { placed.append(sizes.map(kind => Kind { ..kind, line })) }
+  placed
+}
+
+fn Kind.next_size(self) -> Kind {
+  if @length == 1 {
+    Kind { ..self, copies: @copies + 1 }
+  } else {
+    Kind { ..self, length: @length + 1 }
+  }
 }
 
 fn deal_hand(edit rng: random.Rng, rank_count: Int, size: Int) -> List<Int> {
@@ -120,26 +178,53 @@ pub fn Game.deal(self, edit rng: random.Rng, most: Int) -> State {
 
 pub fn packed(ranks: [Int]) -> Cards { ranks.sum(rank => u64(16).pow(rank)) }
 
-pub fn Game.rules(self) -> Rules {
-  var joins: Ranks = 0, shapes = List<Shape>()
-  for rank in 0..@rank_count - 1 {
-    if not @breaks.has(rank) { joins |= cards.one_rank(rank) }
-  }
+pub fn ranks_text(ranks: [Int]) -> Text { ranks.map(rank => "{rank}").join(" ") }
 
-  for index, kind in @kinds {
-    form: Form = match kind.named.first() {
-      some(low) => :named(packed(kind.named.map(rank => rank - low)), low)
-      none => :run(kind.copies, kind.length)
-    }
-
-    shapes.push(Shape.new("kind{index}", form, kind.tier))
-  }
-
-  Rules { rank_names: List.filled_by(@rank_count, rank => "{rank}"), joins, shapes }
+// A combination is named after its line.
+pub fn Game.laid_text(self, laid: Laid) -> Text {
+  "line{@kinds[laid.kind].line} {ranks_text(laid.ranks)}"
 }
 
+fn sizes_text(least: Int, most: Int, limit: Int) -> Text {
+  if most == limit { "{least}+" } else if most == least { "{least}" } else { "{least}-{most}" }
+}
+
+fn line_text(first: Kind, last: Kind) -> Text {
+  form = if not first.named.is_empty() {
+    "cards {ranks_text(first.named)}"
+  } else if first.length == 1 {
+    "set {sizes_text(first.copies, last.copies, 7)}"
+  } else {
+    width = if first.copies == 1 { "" } else { " of {first.copies}" }
+    "run {sizes_text(first.length, last.length, 16)}{width}"
+  }
+
+  "{if first.overrides { "override" } else { "allow" }} line{first.line}: {form}\n"
+}
+
+// Writes the puzzle out and has the program read it, so every drawn test tries the reader too.
+pub fn Game.puzzle(self, start: State) -> Puzzle {
+  var text = "ranks:"
+  for rank in 0..@rank_count {
+    text.add(if @breaks.has(rank) { " {rank} |" } else { " {rank}" })
+  }
+
+  text.add("\n")
+  for sizes in @kinds.chunks_by(kind => kind.line) {
+    text.add(line_text(sizes[0], sizes[sizes.size - 1]))
+  }
+
+  text.add("hand Ann: {ranks_text(start.mover)}\nhand Bob: {ranks_text(start.waiter)}\n")
+  if start.last is some(laid) { text.add("table: {@laid_text(laid)}\n") }
+  puzzle.parse(text) catch e { panic("{e.message}, in {text}") }
+}
+
+pub fn Game.rules(self) -> Rules { @puzzle(State { mover: [0], waiter: [0] }).rules }
+
+pub fn Laid.play(self) -> Play { Play { shape: @kind, rank: @ranks[0] } }
+
 pub fn State.position(self) -> Position {
-  on_table = @last.map(laid => Play { shape: laid.kind, rank: laid.ranks[0] })
+  on_table = @last.map(laid => laid.play())
   Position { mover: packed(@mover), waiter: packed(@waiter), on_table }
 }
 

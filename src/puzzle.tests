@@ -1,3 +1,6 @@
+import random
+import ./model
+
 const every_part = """
   # A comment.
   ranks: 3 4 5 6 | 2 | joker
@@ -80,4 +83,21 @@ test "a damaged puzzle is read or refused, and never panics" (place: u16, new_by
   index = Int(place) % input.size
   if new_byte is some(byte) { input[index] = byte } else { input.truncate(index) }
   _ = refusal(input.utf8_lossy())
+}
+
+test "a drawn puzzle is read as it was written" (seed: u64) {
+  var rng = random.new(seed)
+  invented = model.invent(edit rng)
+  start = invented.deal(edit rng, 20)
+  puzzle = invented.puzzle(start)
+  expect puzzle.start == start.position() and puzzle.rules.shapes.size == invented.kinds.size
+
+  // The fullest hand can make every play of the game.
+  plays = invented.combinations_in(List.filled_by(7 * invented.rank_count, index => index / 7))
+  for _ in 0..200 {
+    (laid, last) = (plays[rng.below(plays.size)], plays[rng.below(plays.size)])
+    beating = puzzle.rules.beating_ranks(laid.kind, last.play())
+    expect cards.has(beating, laid.ranks[0]) == invented.beats(laid, last)
+    expect puzzle.rules.cards_of(laid.play()) == model.packed(laid.ranks)
+  }
 }

@@ -3,21 +3,18 @@ import random
 import ./model { Game, State }
 
 fn report_for(invented: Game, start: State) -> Report {
-  ending = Puzzle { rules: invented.rules(), players: ["Ann", "Bob"], start: start.position() }
-  Report.new(ending, Setup { searches: 3, first_round: 2 })
+  Report.new(invented.puzzle(start), Setup { searches: 3, first_round: 2 })
 }
 
 // Returns the move that led to this state, as it should be printed.
-fn spelled(state: State) -> Text {
-  laid = state.last else return "pass"
-  ranks = laid.ranks.map(rank => "{rank}").join(" ")
-  "kind{laid.kind} {ranks}"
+fn spelled(invented: Game, state: State) -> Text {
+  if state.last is some(laid) { invented.laid_text(laid) } else { "pass" }
 }
 
 // Makes a move as it's printed, which has to be legal.
 fn follow(invented: Game, state: State, printed: Str) -> State {
   move = printed.trim_suffix(" (out)").trim_suffix(" (necessary)")
-  next = invented.next_states(state).first_where(each => spelled(each) == move)
+  next = invented.next_states(state).first_where(each => spelled(invented, each) == move)
     else panic("{move} isn't legal")
   expect next.waiter.is_empty() == printed.ends_with(" (out)")
   next
@@ -33,10 +30,9 @@ fn follow_answer(invented: Game, state: State, printed: Str, edit promised: Map<
   }
 }
 
-fn heading(faced: State, winner: Str, loser: Str) -> Text {
-  own = faced.mover.map(rank => "{rank}").join(" ")
-  others = faced.waiter.map(rank => "{rank}").join(" ")
-  task = if faced.last is none { "lead" } else { "beat {spelled(faced)}" }
+fn heading(invented: Game, faced: State, winner: Str, loser: Str) -> Text {
+  (own, others) = (model.ranks_text(faced.mover), model.ranks_text(faced.waiter))
+  task = if faced.last is none { "lead" } else { "beat {spelled(invented, faced)}" }
   "{loser}: {own} | {winner}: {others} | {loser} to {task}"
 }
 
@@ -63,13 +59,13 @@ test "a proof answers every reply with a legal move, until the winner is out" (s
   }
 
   for index, lines in sections {
-    expect lines[0] == "{index + 1}. {heading(promised[index + 1], winner, loser)}"
+    expect lines[0] == "{index + 1}. {heading(invented, promised[index + 1], winner, loser)}"
     replies = invented.next_states(promised[index + 1])
     expect lines.size == replies.size + 1
     for at, replied in replies {
       expect not replied.waiter.is_empty()
-      answer =
-        lines[at + 1].strip_prefix("  {spelled(replied)} -> ") else panic("a reply is missing")
+      answer = lines[at + 1].strip_prefix("  {spelled(invented, replied)} -> ")
+        else panic("a reply is missing")
       follow_answer(invented, replied, answer, edit promised)
     }
   }

@@ -12,6 +12,8 @@ fn divisions(invented: Game, hand: [Int]) -> List<List<Laid>> {
     )
 }
 
+fn is_single(kind: model.Kind) -> Bool { kind == model.Kind { line: kind.line } }
+
 test "no division of the bonded cards goes past the bounds" (seed: u64, has_tiny_cache: Bool) {
   var rng = random.new(seed)
   invented = model.invent(edit rng)
@@ -24,10 +26,10 @@ test "no division of the bonded cards goes past the bounds" (seed: u64, has_tiny
   for plays in divisions(invented, hand) {
     expect plays.size >= Int(found.summary.total(:fewest_plays))
     expect plays.count(
-      laid => invented.kinds[laid.kind].tier > 0 and not splitter.catalog.kinds[laid.kind].is_set()
+      laid => invented.kinds[laid.kind].overrides and not splitter.catalog.kinds[laid.kind].is_set()
     ) <= Int(found.summary.total(:most_overrides))
     for rank in 0..16 {
-      singles = plays.count(laid => laid.kind == 0 and laid.ranks[0] < rank)
+      singles = plays.count(laid => is_single(invented.kinds[laid.kind]) and laid.ranks[0] < rank)
       expect singles >= Int(found.summary.fewest_singles[rank])
     }
   }
