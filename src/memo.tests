@@ -1,8 +1,9 @@
 import random
 import ./game { Position }
 import ./model { State }
+import ./plain { Deal }
 import ./puzzle
-import ./rules { Rules }
+import ./rules { Play, Rules }
 
 fn led(mover: Str, waiter: Str) -> Essence {
   ending = puzzle.parse("""
@@ -18,7 +19,11 @@ fn led(mover: Str, waiter: Str) -> Essence {
 
 fn essence_at(rules: Rules, position: Position) -> Essence {
   var splitter = Splitter.new(rules, 4)
-  move = batch.all_moves(splitter.catalog)[batch.move_id(position.on_table)]
+  essence_with(edit splitter, batch.all_moves(splitter.catalog), position)
+}
+
+fn essence_with(edit splitter: Splitter, moves: [MoveDetails], position: Position) -> Essence {
+  move = moves[batch.move_id(position.on_table)]
   essence_of(edit splitter, position.mover, position.waiter, move)
 }
 
@@ -71,6 +76,57 @@ test "whatever the memo recalls, the model agrees" (seed: u64) {
 
   for state, wins in known {
     if wins { expect not memo.is_lost(essence_at(rules, state.position())) }
+  }
+}
+
+// Swaps the counts of two ranks.
+fn swapped(hand: Cards, first: cards.Rank, second: cards.Rank) -> Cards {
+  difference = u64(cards.count(hand, first) ^ cards.count(hand, second))
+  hand ^ (difference * cards.one_card(first)) ^ (difference * cards.one_card(second))
+}
+
+// Returns a position that differs only a little, so that the memo might mistake it for this one.
+fn lookalike(edit rng: random.Rng, rules: Rules, position: Position) -> Position {
+  rank = rng.below(rules.rank_names.size)
+  other = if rng.chance(0.5) { max(rank - 1, 0) } else { rng.below(rules.rank_names.size) }
+  (mover, waiter) = (swapped(position.mover, rank, other), swapped(position.waiter, rank, other))
+  match rng.below(4) {
+    0 => Position { ..position, mover }
+    1 => Position { ..position, waiter }
+    2 => Position { ..position, mover, waiter }
+    else => {
+      shape = position.on_table?.shape else rng.below(rules.shapes.size)
+      play = Play {
+        shape: if rng.chance(0.5) { shape } else { rng.below(rules.shapes.size) },
+        rank,
+      }
+
+      is_real = cards.has(rules.starts(rules.shapes[play.shape], 0x7777_7777_7777_7777), rank)
+      Position { ..position, on_table: if is_real and rules.fits(play) { play } else { none } }
+    }
+  }
+}
+
+test "a loss in a larger deal carries over only to other losses" (seed: u64, deal: Deal) {
+  set_time_limit(120s)
+  var rng = random.new(seed), memo = Memo.new(1 << 14)
+  var solved = deal.solved(edit rng), splitter = Splitter.new(solved.rules, 1024)
+  moves = batch.all_moves(splitter.catalog)
+  var asked = List<Position>()
+  for (position, mover_wins) in solved.sample(edit rng, 1000) {
+    asked.push(position)
+    if mover_wins { continue }
+    memo.record_loss(essence_with(edit splitter, moves, position), 1)
+    for _ in 0..3 {
+      near = lookalike(edit rng, solved.rules, position)
+      asked.extend([near, lookalike(edit rng, solved.rules, near)])
+    }
+  }
+
+  for position in asked {
+    if memo.is_lost(essence_with(edit splitter, moves, position)) {
+      expect not solved.mover_wins(position)
+    }
   }
 }
 

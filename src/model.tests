@@ -174,6 +174,39 @@ pub fn Game.deal(self, edit rng: random.Rng, most: Int) -> State {
   State { mover, waiter, last: if rng.chance(0.5) { rng.choice(earlier) } else { none } }
 }
 
+// Deals hands of these sizes. Random cards seldom make a long or a wide run, so these are partly
+// put together from the game's own plays, and often from the kind that's on the table.
+pub fn Game.deal_exactly(self, edit rng: random.Rng, mover_size: Int, waiter_size: Int) -> State {
+  require max(mover_size, waiter_size) <= 7 * @rank_count
+
+  plays = @all_plays()
+  last = plays[rng.below(plays.size)]
+  mover = @gather(edit rng, plays, last.kind, mover_size)
+  waiter = @gather(edit rng, plays, last.kind, waiter_size)
+  State { mover, waiter, last: if rng.chance(0.4) { last } else { none } }
+}
+
+fn Game.gather(self, edit rng: random.Rng, plays: [Laid], favored: Int, size: Int) -> List<Int> {
+  var hand = List<Int>()
+  while hand.size < size {
+    added = match rng.below(4) {
+      0 => rng.choice(plays.filter(laid => laid.kind == favored))?.ranks else []
+      1 => plays[rng.below(plays.size)].ranks
+      else => List.filled(1, rng.below(@rank_count))
+    }
+
+    larger = hand + added
+    if larger.size <= size and added.all(rank => copies(larger, rank) <= 7) { hand = larger }
+  }
+
+  hand.sorted()
+}
+
+// The fullest hand can make every play of the game.
+pub fn Game.all_plays(self) -> List<Laid> {
+  @combinations_in(List.filled_by(7 * @rank_count, index => index / 7))
+}
+
 // The rest turns the model's values into the program's.
 
 pub fn packed(ranks: [Int]) -> Cards { ranks.sum(rank => u64(16).pow(rank)) }

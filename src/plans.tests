@@ -2,6 +2,7 @@ import random
 import ./game { Position }
 import ./matching { above_each_rank, below_each_rank }
 import ./model { State }
+import ./plain { Deal }
 import ./puzzle
 import ./rules { Rules }
 import ./splits { Splitter }
@@ -9,9 +10,18 @@ import ./splits { Splitter }
 // Says whether the player to move is counted as sure to win.
 fn is_sure(rules: Rules, position: Position) -> Bool {
   var splitter = Splitter.new(rules, 4), plans = Plans.new()
+  is_sure_with(edit splitter, edit plans, batch.all_moves(splitter.catalog), position)
+}
+
+fn is_sure_with(
+  edit splitter: Splitter,
+  edit plans: Plans,
+  moves: [batch.MoveDetails],
+  position: Position,
+) -> Bool {
   own = splitter.find(splitter.bonds.mark(position.mover).bonded())
   plans.draw_up(splitter.catalog, position.mover, splitter.cache[own])
-  move = batch.all_moves(splitter.catalog)[batch.move_id(position.on_table)]
+  move = moves[batch.move_id(position.on_table)]
   rivals = Batch.after(edit splitter, position.waiter, move)
   wins = plans.wins_against(splitter.catalog, rivals)
   expect wins == (wins & 0xffff) * 0x0001_0001_0001_0001
@@ -77,5 +87,18 @@ test "whoever is counted as sure of a win does win in the model" (seed: u64) {
 
   for state, mover_wins in known {
     if not mover_wins { expect not is_sure(rules, state.position()) }
+  }
+}
+
+test "whoever is counted as sure of a win does win in a larger deal" (seed: u64, deal: Deal) {
+  set_time_limit(120s)
+  var rng = random.new(seed), plans = Plans.new()
+  solved = deal.solved(edit rng)
+  var splitter = Splitter.new(solved.rules, 1024)
+  moves = batch.all_moves(splitter.catalog)
+  for (position, mover_wins) in solved.sample(edit rng, 3000) {
+    if not mover_wins {
+      expect not is_sure_with(edit splitter, edit plans, moves, position)
+    }
   }
 }

@@ -91,9 +91,7 @@ test "a drawn puzzle is read as it was written" (seed: u64) {
   start = invented.deal(edit rng, 20)
   puzzle = invented.puzzle(start)
   expect puzzle.start == start.position() and puzzle.rules.shapes.size == invented.kinds.size
-
-  // The fullest hand can make every play of the game.
-  plays = invented.combinations_in(List.filled_by(7 * invented.rank_count, index => index / 7))
+  plays = invented.all_plays()
   for _ in 0..200 {
     (laid, last) = (plays[rng.below(plays.size)], plays[rng.below(plays.size)])
     beating = puzzle.rules.beating_ranks(laid.kind, last.play())

@@ -1,5 +1,6 @@
 import random
 import ./model { State }
+import ./plain { Deal }
 import ./puzzle
 
 // Returns Ann's margin once she has passed, which gives Bob the lead.
@@ -35,6 +36,17 @@ test "whoever is said to be sure of a win does win in the model" (seed: u64) {
 
   for state, mover_wins in known {
     position = state.position()
+    margin = tempo.margin(position.waiter, position.on_table, tempo.opponent(position.mover))
+    expect margin < 0 or not mover_wins
+  }
+}
+
+test "whoever is said to be sure of a win does win in a larger deal" (seed: u64, deal: Deal) {
+  set_time_limit(120s)
+  var rng = random.new(seed)
+  solved = deal.solved(edit rng)
+  tempo = Tempo.new(solved.rules)
+  for (position, mover_wins) in solved.sample(edit rng, 3000) {
     margin = tempo.margin(position.waiter, position.on_table, tempo.opponent(position.mover))
     expect margin < 0 or not mover_wins
   }
