@@ -7,7 +7,18 @@ import ./model { Game, State }
 import ./rules { Rules }
 
 // A deal, and who wins each position that has come up in solving it.
-pub data Solved { rules: Rules, start: Position, known: Map<Position, Bool> = Map() }
+pub data Solved {
+  invented: Game,
+  dealt: State,
+  rules: Rules,
+  start: Position,
+  known: Map<Position, Bool> = Map(),
+}
+
+// Nothing is known until it's asked for.
+pub fn Solved.new(invented: Game, dealt: State) -> Solved {
+  Solved { invented, dealt, rules: invented.rules(), start: dealt.position() }
+}
 
 type TooLong {}
 
@@ -41,7 +52,7 @@ pub fn Solved.sample(self, edit rng: random.Rng, most: Size) -> List<(Position, 
 
 // Solves the deal, and the position after each first move. Returns none if that's too long.
 fn solve(invented: Game, start: State) -> Solved? {
-  var solved = Solved { rules: invented.rules(), start: start.position() }
+  var solved = Solved.new(invented, start)
   for state in invented.next_states(start) + [start] {
     _ = solved.search(state.position(), most_positions) catch _ { return none }
   }
@@ -81,7 +92,7 @@ test "the plain search agrees with the model" (seed: u64) {
   var rng = random.new(seed), known = Map<State, Bool>()
   invented = model.invent(edit rng)
   start = invented.deal(edit rng, 6)
-  var solved = Solved { rules: invented.rules(), start: start.position() }
+  var solved = Solved.new(invented, start)
   _ = invented.mover_wins(start, edit known)
   for state, wins in known { expect solved.mover_wins(state.position()) == wins }
 }
