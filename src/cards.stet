@@ -40,6 +40,20 @@ pub inline fn highest(word: u64) -> Rank {
 // Returns the hand's cards of those ranks.
 pub inline fn only(hand: Cards, ranks: Ranks) -> Cards { hand & (ranks - (ranks >> 3)) }
 
+// Removes the lowest of the ranks, and returns it.
+pub inline fn take_lowest(edit ranks: Ranks) -> Rank {
+  require ranks != 0
+  claim if is_rank_set(old ranks) {
+    is_rank_set(ranks) and has(old ranks, result) and every rank in 0..16 {
+      has(ranks, rank) == (has(old ranks, rank) and rank != result)
+    }
+  } by bits
+
+  rank = lowest(ranks)
+  ranks &= ranks - 1
+  rank
+}
+
 pub inline fn each_rank(ranks: Ranks, visit: fn(Rank)) {
   var remaining = ranks
   while remaining != 0 {
@@ -95,6 +109,7 @@ pub inline fn ranks_with(hand: Cards, copies: Copies) -> Ranks {
 // Returns the lowest rank of each run that has `length` ranks, with `copies` cards of each. A run
 // can go on from a rank to the next only if that rank is in `joins`.
 pub inline fn run_starts(hand: Cards, joins: Ranks, copies: Copies, length: RunLength) -> Ranks {
+  claim is_rank_set(result) by bits
   claim every rank in 0..16 {
     has(result, rank) == is_run(hand, joins, copies, length, rank)
   } by bits
@@ -111,6 +126,7 @@ pub inline fn run_starts(hand: Cards, joins: Ranks, copies: Copies, length: RunL
   starts
 }
 
+pub spec fn is_rank_set(ranks: Ranks) -> Bool { ranks & ~all_ranks == 0 }
 pub spec fn is_packed(cards: Cards) -> Bool { cards & all_ranks == 0 }
 
 // What a run is, a rank at a time.

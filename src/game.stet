@@ -1,6 +1,6 @@
 // A position of the game, its legal moves, and where each of them leads.
-import ./cards { Cards }
-import ./rules { Play, Rules }
+import ./cards { Cards, Ranks }
+import ./rules { Play, Rules, is_made, made_shapes_are_held }
 
 pub type Move = pass | play(Play)
 
@@ -10,31 +10,99 @@ pub data Position { mover: Cards, waiter: Cards, on_table: Play? = none }
 // The player who has just moved has emptied their hand, and won.
 pub inline fn Position.is_over(self) -> Bool { @waiter == 0 }
 
-pub inline fn Position.each_move(self, rules: Rules, visit: fn(Move)) {
-  for index, shape in rules.shapes {
-    beating = rules.beating_ranks(index, @on_table)
-    if beating == 0 { continue }
-    cards.each_rank(rules.starts(shape, @mover) & beating, rank => {
-      visit(:play(Play { shape: index, rank }))
-    })
-  }
+// What the rules allow a player with this hand to do. The leader can't pass.
+pub spec fn is_legal(rules: Rules, hand: Cards, on_table: Play?, move: Move) -> Bool {
+  :play(play) = move else return on_table is not none
+  play.shape < rules.shapes.size
+    and is_made(rules.shapes[play.shape].form, rules.joins, hand, play.rank)
+    and rules.beats(play.shape, play.rank, on_table)
+}
 
-  if @on_table is not none { visit(:pass) }
+pub spec fn Position.allows(self, rules: Rules, move: Move) -> Bool {
+  is_legal(rules, @mover, @on_table, move)
 }
 
 pub inline fn Position.must_pass(self, rules: Rules) -> Bool {
+  claim result == (@on_table is not none and every play: Play { not @allows(rules, :play(play)) })
+
   for index, shape in rules.shapes {
+    invariant every play: Play {
+      if play.shape < index { not @allows(rules, :play(play)) }
+    }
+
     beating = rules.beating_ranks(index, @on_table)
-    if beating != 0 and rules.starts(shape, @mover) & beating != 0 { return false }
+    if beating == 0 { continue }
+    starts = rules.starts(shape, @mover) & beating
+    if starts != 0 {
+      prove @allows(rules, :play(Play { shape: index, rank: cards.lowest(starts) }))
+      return false
+    }
   }
 
   @on_table is not none
 }
 
 pub fn Position.moves(self, rules: Rules) -> List<Move> {
+  claim every move: Move {
+    result.has(move) == (not @is_over() and @allows(rules, move))
+  }
+
+  // The leader can't pass, and anyone else may.
+  claim result.has(:pass) == (not @is_over() and @on_table is not none)
+
+  // Nobody is offered cards that they don't hold.
+  claim every play: Play {
+    if result.has(:play(play)) {
+      play.shape < rules.shapes.size and cards.holds(@mover, rules.laid(play))
+    }
+  } by {
+    legal_plays_are_held(rules, @mover, @on_table)
+  }
+
   var moves = List<Move>()
-  if not @is_over() { @each_move(rules, move => moves.push(move)) }
+  if @is_over() { return moves }
+  for index, shape in rules.shapes {
+    invariant every move: Move {
+      moves.has(move) == (move is :play(play) and play.shape < index and @allows(rules, move))
+    }
+
+    beating = rules.beating_ranks(index, @on_table)
+    if beating != 0 {
+      add_plays(edit moves, index, rules.starts(shape, @mover) & beating)
+    }
+  }
+
+  if @on_table is not none { moves.push(:pass) }
   moves
+}
+
+// Adds a play of the shape at each of those ranks.
+pub inline fn add_plays(edit moves: List<Move>, shape: Size, starts: Ranks) {
+  proved require cards.is_rank_set(starts)
+  claim every move: Move {
+    moves.has(move)
+      == ((old moves).has(move)
+        or (move is :play(play) and play.shape == shape and cards.has(starts, play.rank)))
+  }
+
+  var remaining = starts
+  while remaining != 0 {
+    invariant cards.is_rank_set(remaining)
+    invariant every rank in 0..16 {
+      if cards.has(remaining, rank) { cards.has(starts, rank) }
+    }
+
+    invariant every move: Move {
+      moves.has(move)
+        == ((old moves).has(move)
+          or (move is :play(play)
+            and play.shape == shape
+            and cards.has(starts, play.rank)
+            and not cards.has(remaining, play.rank)))
+    }
+
+    moves.push(:play(Play { shape, rank: cards.take_lowest(edit remaining) }))
+  }
 }
 
 pub inline fn Position.after(self, rules: Rules, move: Move) -> Position {
@@ -46,11 +114,19 @@ pub inline fn Position.after(self, rules: Rules, move: Move) -> Position {
 
   // A play comes out of the mover's hand, and is the one to beat.
   claim if move is :play(play) {
-    cards.holds(@mover, rules.cards_of(play))
-      and result.waiter == @mover - rules.cards_of(play)
+    cards.holds(@mover, rules.laid(play))
+      and result.waiter == @mover - rules.laid(play)
       and result.on_table == play
   }
 
   :play(play) = move else return Position { mover: @waiter, waiter: @mover }
   Position { mover: @waiter, waiter: cards.without(@mover, rules.cards_of(play)), on_table: play }
+}
+
+proof fn legal_plays_are_held(rules: Rules, hand: Cards, on_table: Play?) {
+  claim every play: Play {
+    if is_legal(rules, hand, on_table, :play(play)) { cards.holds(hand, rules.laid(play)) }
+  } by {
+    made_shapes_are_held(rules.shapes[play.shape], rules.joins, hand, play.rank)
+  }
 }
