@@ -3,7 +3,7 @@
 import ./cards { Cards }
 import ./game { Move, Position }
 import ./notation { Mistake }
-import ./rules { Form, Rules, Shape }
+import ./rules { Form, Play, Rules, Shape }
 
 // The first of the players is the one to move.
 pub data Puzzle { rules: Rules, players: [Text; 2], start: Position }
@@ -14,8 +14,37 @@ type Hand { player: Text, held: Cards }
 type TableLine { number: Int, text: Text }
 
 type Draft { rules: Rules, hands: List<Hand> = [], table_line: TableLine? = none }
+  claim has_rising_tiers(@rules.shapes)
+
+// A shape that overrides is in a tier above all that came before it.
+spec fn has_rising_tiers(shapes: [Shape]) -> Bool {
+  every index, shape in shapes { shape.tier == 0 or shape.tier == index + 1 }
+}
+
+// Says whether the earlier shapes are untouched, and any new ones override or don't as they should.
+spec fn only_adds(earlier: [Shape], shapes: [Shape], overrides: Bool) -> Bool {
+  earlier.size <= shapes.size
+    and (every index in 0..earlier.size { shapes[index] == earlier[index] })
+    and (every index in earlier.size..shapes.size { (shapes[index].tier > 0) == overrides })
+}
 
 pub fn parse(text: Str) -> Puzzle {
+  // An override beats any play of an ordinary shape, or of one that was read before it. No other
+  // play beats one of another shape.
+  claim if succeeds {
+    every own in 0..result.rules.shapes.size {
+      every last: Play {
+        if last.shape < result.rules.shapes.size and last.shape != own {
+          every rank in 0..16 {
+            result.rules.beats(own, rank, last)
+              == (result.rules.shapes[own].tier > 0
+                and (result.rules.shapes[last.shape].tier == 0 or last.shape < own))
+          }
+        }
+      }
+    }
+  }
+
   var draft = Draft { rules: Rules { rank_names: [], joins: 0, shapes: [] } }
   for index, line in text.trim_prefix("\u{feff}").lines() {
     (content, _) = line.cut('#')
@@ -42,6 +71,15 @@ pub fn parse(text: Str) -> Puzzle {
 pub fn Puzzle.make_move(edit self, text: Str) {
   claim if fails { identical(self, old self) }
 
+  // A move is made only if it's legal, and the other player is then to move.
+  claim if succeeds {
+    notation.read_move(old @rules, text) returns move
+      and (old @start).allows(old @rules, move)
+      and @start == (old @start).after(old @rules, move)
+      and @players[0] == old @players[1]
+      and @players[1] == old @players[0]
+  }
+
   move = notation.read_move(@rules, text)
   [mover, waiter] = copy @players
   if @start.is_over() { fail Mistake { message: "{waiter} has already won" } }
@@ -65,6 +103,13 @@ fn on_line(number: Int, mistake: Mistake) -> Mistake {
 }
 
 fn Draft.add_line(edit self, number: Int, line: Str) {
+  // Shapes are kept in the order of their lines, and only an override line gives them a tier.
+  claim only_adds(
+    old @rules.shapes,
+    @rules.shapes,
+    line.cut(':').0.word_list().first() == "override",
+  )
+
   (head, some(body)) = line.cut(':') else fail Mistake { message: "expected a colon" }
   words = body.words().list()
   match head.words().list() {
@@ -121,18 +166,45 @@ fn Draft.add_hand(edit self, player: Str, words: [Str]) {
 }
 
 fn Draft.add_combination(edit self, name: Str, words: [Str], overrides: Bool) {
+  claim only_adds(old @rules.shapes, @rules.shapes, overrides)
+
+  // A line's sizes go from the smallest up, so an override beats its own smaller sizes.
+  claim if succeeds { @rules.shapes.size > old @rules.shapes.size }
+  claim every index in old @rules.shapes.size + 1..@rules.shapes.size {
+    is_next_size(@rules.shapes[index - 1].form, @rules.shapes[index].form)
+  }
+
   @check_unused(name)
-  for form in read_forms(@rules, words) {
+  spec first = @rules.shapes.size
+  forms = read_forms(@rules, words)
+  for at, form in forms {
+    invariant has_rising_tiers(@rules.shapes)
+      and only_adds(old @rules.shapes, @rules.shapes, overrides)
+    invariant @rules.shapes.size == first + at
+    invariant every index in first..first + at { @rules.shapes[index].form == forms[index - first] }
+
     same = @rules.shapes.first_where(shape => shape.form == form and (shape.tier > 0) == overrides)
     if same is some(earlier) { fail Mistake { message: "{name} overlaps {earlier.name}" } }
 
-    // Each overriding shape is in a tier above all that came before it.
     @rules.shapes.push(Shape.new(name, form, if overrides { @rules.shapes.size + 1 } else { 0 }))
   }
 }
 
+spec fn is_next_size(smaller: Form, larger: Form) -> Bool {
+  smaller is :run(copies, length)
+    and larger is :run(more_copies, more_length)
+    and more_copies >= copies
+    and more_length >= length
+    and more_copies + more_length == copies + length + 1
+}
+
 // Returns each size of a combination, from the smallest up.
 fn read_forms(rules: Rules, words: [Str]) -> List<Form> {
+  claim if succeeds {
+    result.size > 0
+      and every index in 1..result.size { is_next_size(result[index - 1], result[index]) }
+  }
+
   match words {
     ["set", sizes] => read_sizes(sizes, 1, cards.max_copies).map(copies => Form.run(copies, 1))
     ["run", lengths] => runs(lengths, 1)
@@ -152,6 +224,10 @@ fn runs(lengths: Str, copies: Int) -> List<Form> {
 
 // Reads "3", "3-5" or "3+".
 fn read_sizes(word: Str, least: Int, most: Int) -> List<Int> {
+  claim if succeeds {
+    result.size > 0 and every index, size in result { size == result[0] + index }
+  }
+
   var low = least, high = most
   if word.strip_suffix("+") is some(start) {
     low = read_number(start, least, most)
