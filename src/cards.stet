@@ -137,3 +137,33 @@ pub spec fn is_run(hand: Cards, joins: Ranks, copies: Int, length: Int, start: I
     }
   }
 }
+
+pub spec fn are_run_starts(
+  starts: Ranks,
+  hand: Cards,
+  joins: Ranks,
+  copies: Int,
+  length: Int,
+) -> Bool {
+  is_rank_set(starts) and every rank in 0..16 {
+    has(starts, rank) == is_run(hand, joins, copies, length, rank)
+  }
+}
+
+// A run that's one longer starts just below a run that has been found.
+pub proof fn one_longer(
+  starts: Ranks,
+  hand: Cards,
+  joins: Ranks,
+  copies: Copies,
+  length: RunLength,
+) {
+  require are_run_starts(starts, hand, joins, copies, length)
+  claim are_run_starts(
+    ranks_with(hand, copies) & joins & (starts >> 4),
+    hand,
+    joins,
+    copies,
+    length + 1,
+  ) by bits
+}

@@ -7,10 +7,11 @@ test "a ladder finds the model's combinations" (seed: u64) {
   catalog = Catalog.new(invented.rules())
   for _ in 0..10 {
     hand = invented.deal(edit rng, 20).mover
-    var found = List<(Int, Cards)>()
-    catalog.all.each_held(model.packed(hand), (kind, starts) => {
+    var found = List<(Int, Cards)>(), climb = Climb.new(catalog.joins, model.packed(hand))
+    while catalog.all.next_held(edit climb) is some((place, starts)) {
+      kind = catalog.all.kinds[place]
       cards.each_rank(starts, rank => found.push((kind.shape, kind.cards_at(rank))))
-    })
+    }
 
     expect found.sorted()
       == invented.combinations_in(hand).map(laid => (laid.kind, model.packed(laid.ranks)))

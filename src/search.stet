@@ -5,7 +5,7 @@
 import ./batch { Batch, MoveDetails, MoveId, pass, play_id }
 import ./board { Board }
 import ./cards { Cards }
-import ./catalog { Kind }
+import ./catalog { Climb, Kind }
 import ./chooser { Chooser }
 import ./game { Position }
 import ./lanes { batch_size }
@@ -277,20 +277,21 @@ inline fn Search.list_moves(edit self, hand: Cards, last_move: MoveId) -> Bool {
   catalog = @splitter.catalog
   edit moves = @moves
   moves.clear()
-  var goes_out = false
+  var goes_out = false, climb = Climb.new(catalog.joins, hand)
   if last_move == pass {
-    catalog.all.each_held(hand, (kind, starts) => {
-      goes_out = add_plays(edit moves, hand, kind, starts) | goes_out
-    })
+    while catalog.all.next_held(edit climb) is some((place, starts)) {
+      goes_out = add_plays(edit moves, hand, catalog.all.kinds[place], starts) | goes_out
+    }
   } else {
     last = @details[last_move]
     beaten = catalog.kinds[last.shape]
     goes_out = add_plays(edit moves, hand, beaten, catalog.replies(hand, beaten, last.rank))
-    catalog.overrides.each_held(hand, (kind, starts) => {
+    while catalog.overrides.next_held(edit climb) is some((place, starts)) {
+      kind = catalog.overrides.kinds[place]
       if kind.tier > beaten.tier {
         goes_out = add_plays(edit moves, hand, kind, starts) | goes_out
       }
-    })
+    }
 
     moves.push(pass)
   }

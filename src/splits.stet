@@ -3,7 +3,7 @@
 // Only the bonded ranks matter, which are those of such combinations. Many hands have the same
 // cards there, so what's found is cached, and is worked out from what's cached for fewer cards.
 import ./cards { Cards, Copies, Rank }
-import ./catalog { Catalog, Kind }
+import ./catalog { Catalog, Climb, Kind }
 import ./lanes { Row }
 import ./matching { Tally, below_each_rank }
 import ./outline { Bonds }
@@ -142,14 +142,16 @@ simd fn Splitter.fill(edit self, place: Size, bonded: Cards) {
   found.summary.total(:fewest_plays) = 255
   var openers = List<Size>(), tidiest = Tidiest {}, has_override = false
   rank = cards.lowest(bonded)
-  @catalog.spanning.each_held(bonded, (kind, starts) => {
+  var climb = Climb.new(@catalog.joins, bonded)
+  while @catalog.spanning.next_held(edit climb) is some((rung, starts)) {
+    kind = @catalog.spanning.kinds[rung]
     if kind.slot > 0 {
       found.summary.top_runs[kind.slot] = u8(cards.highest(starts))
     }
 
     if cards.has(starts, rank) { openers.push(kind.shape) }
     has_override = has_override or kind.tier > 0
-  })
+  }
 
   if matching.total(bonded) <= most_cards_tried {
     @add_ways(edit found, edit tidiest, cards.only(bonded, cards.one_rank(rank)), none)
