@@ -12,7 +12,11 @@ import ./splits { Splitter }
 pub type MoveId = Size
 pub const pass: MoveId = 0
 
-pub inline fn play_id(shape: Size, rank: Rank) -> MoveId { 1 + cards.max_ranks * shape + rank }
+pub inline fn play_id(shape: Size, rank: Rank) -> MoveId {
+  claim play_of(result) == Play { shape, rank }
+
+  1 + cards.max_ranks * shape + rank
+}
 
 // Returns none for a pass.
 pub inline fn play_of(move: MoveId) -> Play? {
@@ -171,5 +175,7 @@ pub inline fn Batch.after(edit splitter: Splitter, left: Cards, move: MoveDetail
 }
 
 pub fn move_id(on_table: Play?) -> MoveId {
+  claim play_of(result) == on_table
+
   if on_table is some(play) { play_id(play.shape, play.rank) } else { pass }
 }

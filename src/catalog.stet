@@ -1,8 +1,8 @@
 // The rules' shapes, laid out for the search, which lists the plays of millions of hands.
 import ./cards { Cards, Copies, Rank, Ranks, RunLength }
-import ./game { Move, Position, add_plays }
+import ./game { Move, Position, add_plays, is_legal }
 import ./matching
-import ./rules { Play, Rules, Shape, is_made }
+import ./rules { Play, Rules }
 
 pub const slot_count = 16
 pub type Slot = Int where 0 <= it < slot_count
@@ -310,23 +310,63 @@ pub inline fn Catalog.replies(self, hand: Cards, kind: Kind, rank: Rank) -> Rank
 
 // Replaces `moves` with the position's moves, in the rules' order.
 pub inline fn Catalog.list_moves(self, position: Position, edit moves: List<Move>) {
+  claim if @rules.could_lie(position.on_table) {
+    every move: Move { moves.has(move) == position.allows(@rules, move) }
+  }
+
   moves.clear()
-  hand = position.mover
-  last = position.on_table else {
-    var index = 0
-    while index < @kinds.size {
-      starts = @kinds[index].starts(@joins, hand)
-      add_plays(edit moves, index, starts)
-      index = if starts == 0 { @kinds[index].unrelated } else { index + 1 }
+  if position.on_table is some(last) {
+    @add_answers(position.mover, last, edit moves)
+    moves.push(:pass)
+  } else {
+    @add_leads(position.mover, edit moves)
+  }
+}
+
+inline fn Catalog.add_leads(self, hand: Cards, edit moves: List<Move>) {
+  proved require moves.is_empty()
+  claim every move: Move { moves.has(move) == is_legal(@rules, hand, none, move) }
+
+  var index = 0
+  while index < @kinds.size {
+    invariant 0 <= index <= @kinds.size
+    invariant every move: Move {
+      moves.has(move) == (move is :play(play) and play.shape < index and @can_make(hand, play))
     }
 
-    return
+    starts = @kinds[index].starts(@joins, hand)
+    add_plays(edit moves, index, starts)
+    proof if starts == 0 { skipped_kinds_are_missing(@kinds, index, @joins, hand) }
+    index = if starts == 0 { @kinds[index].unrelated } else { index + 1 }
+  }
+
+  proof legal_by_kinds(self, hand, none)
+}
+
+inline fn Catalog.add_answers(self, hand: Cards, last: Play, edit moves: List<Move>) {
+  proved require moves.is_empty()
+  claim if @rules.could_lie(last) {
+    every move: Move {
+      moves.has(move) == (move is :play(_) and is_legal(@rules, hand, last, move))
+    }
   }
 
   beaten = @kinds[last.shape]
   var replies = @replies(hand, beaten, last.rank)
+  spec higher = replies
   var index = @first_override
   while index < @kinds.size {
+    invariant replies == higher or replies == 0
+    invariant every move: Move {
+      moves.has(move)
+        == (move is :play(play)
+          and if play.shape == last.shape {
+            replies == 0 and cards.has(higher, play.rank)
+          } else {
+            play.shape < index and @can_make(hand, play) and @kinds[play.shape].tier > beaten.tier
+          })
+    }
+
     kind = @kinds[index]
     starts = kind.starts(@joins, hand)
     if starts != 0 and kind.tier > beaten.tier {
@@ -334,9 +374,22 @@ pub inline fn Catalog.list_moves(self, position: Position, edit moves: List<Move
       add_plays(edit moves, index, starts)
     }
 
+    proof if starts == 0 { skipped_kinds_are_missing(@kinds, index, @joins, hand) }
     index = if starts == 0 { kind.unrelated } else { index + 1 }
   }
 
   add_plays(edit moves, last.shape, replies)
-  moves.push(:pass)
+  proof legal_by_kinds(self, hand, last)
+}
+
+pub spec fn Catalog.can_make(self, hand: Cards, play: Play) -> Bool {
+  play.shape < @kinds.size and @kinds[play.shape].is_at(@joins, hand, play.rank)
+}
+
+// The kinds allow just what the rules do.
+pub proof fn legal_by_kinds(catalog: Catalog, hand: Cards, on_table: Play?) {
+  claim every play: Play {
+    is_legal(catalog.rules, hand, on_table, :play(play))
+      == (catalog.can_make(hand, play) and catalog.rules.beats(play.shape, play.rank, on_table))
+  }
 }

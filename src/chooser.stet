@@ -10,6 +10,7 @@ pub type Chooser {
   pub readonly catalog: Catalog,
   pub readonly tempo: Tempo,
 }
+  claim @catalog.rules == @rules
 
 pub fn Chooser.new(rules: Rules) -> Chooser {
   Chooser { rules, catalog: Catalog.new(rules), tempo: Tempo.new(rules) }

@@ -53,7 +53,7 @@ pub fn Position.moves(self, rules: Rules) -> List<Move> {
   // Nobody is offered cards that they don't hold.
   claim every play: Play {
     if result.has(:play(play)) {
-      play.shape < rules.shapes.size and cards.holds(@mover, rules.laid(play))
+      rules.could_lie(play) and cards.holds(@mover, rules.laid(play))
     }
   } by {
     legal_plays_are_held(rules, @mover, @on_table)
@@ -125,7 +125,9 @@ pub inline fn Position.after(self, rules: Rules, move: Move) -> Position {
 
 proof fn legal_plays_are_held(rules: Rules, hand: Cards, on_table: Play?) {
   claim every play: Play {
-    if is_legal(rules, hand, on_table, :play(play)) { cards.holds(hand, rules.laid(play)) }
+    if is_legal(rules, hand, on_table, :play(play)) {
+      cards.holds(hand, rules.laid(play)) and rules.could_lie(play)
+    }
   } by {
     made_shapes_are_held(rules.shapes[play.shape], rules.joins, hand, play.rank)
   }

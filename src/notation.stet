@@ -23,15 +23,19 @@ pub fn read_cards(rules: Rules, words: [Str]) -> Cards {
 
 // The combination's name can be left out, unless the cards would make more than one.
 pub fn read_play(rules: Rules, words: [Str]) -> Play {
+  claim if succeeds { rules.could_lie(result) }
+
   name = if words.first() is some(first) and rules.has_name(first) { some(first) } else { none }
   laid = read_cards(rules, if name is none { words } else { words[1..] })
   var readings = List<Play>()
   for index, shape in rules.shapes {
+    invariant every reading in readings { rules.could_lie(reading) }
+
     if name is some(wanted) and shape.name != wanted { continue }
-    cards.each_rank(rules.starts(shape, laid), rank => {
-      play = Play { shape: index, rank }
-      if rules.cards_of(play) == laid { readings.push(play) }
-    })
+    play = Play { shape: index, rank: cards.lowest(laid) }
+    if cards.has(rules.starts(shape, laid), play.rank) and rules.cards_of(play) == laid {
+      readings.push(play)
+    }
   }
 
   if readings.size > 1 {

@@ -29,6 +29,8 @@ spec fn only_adds(earlier: [Shape], shapes: [Shape], overrides: Bool) -> Bool {
 }
 
 pub fn parse(text: Str) -> Puzzle {
+  claim if succeeds { result.rules.could_lie(result.start.on_table) }
+
   // An override beats any play of an ordinary shape, or of one that was read before it. No other
   // play beats one of another shape.
   claim if succeeds {

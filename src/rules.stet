@@ -117,6 +117,13 @@ pub spec fn is_made(form: Form, joins: Ranks, hand: Cards, rank: Int) -> Bool {
   }
 }
 
+// Named cards can only be on the table at their own rank.
+pub spec fn Rules.could_lie(self, on_table: Play?) -> Bool {
+  last = on_table else return true
+  last.shape < @shapes.size
+    and if @shapes[last.shape].form is :named(_, lowest) { last.rank == lowest }
+}
+
 // Anything may be led. Otherwise it takes the same shape at a higher rank, or a higher tier.
 pub spec fn Rules.beats(self, shape: Size, rank: Int, on_table: Play?) -> Bool {
   last = on_table else return true

@@ -2,13 +2,13 @@
 //
 // Each move is first tried against the other player's plans, and dropped if one is sure to win.
 // Then the rest are looked up in the memo, and only then is the most promising of them searched.
-import ./batch { Batch, MoveDetails, MoveId, pass, play_id }
+import ./batch { Batch, MoveDetails, MoveId, pass }
 import ./board { Board }
 import ./cards { Cards }
-import ./catalog { Climb, Kind }
 import ./chooser { Chooser }
 import ./game { Position }
 import ./lanes { batch_size }
+import ./listing
 import ./losses { Findings }
 import ./matching { Tally }
 import ./memo { Essence, Memo, Mover }
@@ -185,7 +185,7 @@ inline fn Search.open(edit self, board: Board, hand: Cards, cause: Size) -> Bool
   @plans.draw_up(@splitter.catalog, waiter.hand, @splitter.cache[place])
   matchup = Matchup.new(hand, waiter.hand, @splitter.cache[place].summary)
   next = Mover.new(@splitter.bonds, waiter, @splitter.cache[place].summary.top_runs)
-  if @list_moves(hand, last_move) { return true }
+  if listing.list_moves(@splitter.catalog, hand, last_move, edit @moves) { return true }
 
   // The plans and the judge know too little about a very large hand, so the chooser helps.
   is_large = matching.total(hand) > splits.most_cards_tried
@@ -270,49 +270,6 @@ inline fn Search.write_candidates(
   }
 
   end
-}
-
-// Returns true if one of the moves goes out.
-inline fn Search.list_moves(edit self, hand: Cards, last_move: MoveId) -> Bool {
-  catalog = @splitter.catalog
-  edit moves = @moves
-  moves.clear()
-  var goes_out = false, climb = Climb.new(catalog.joins, hand)
-  if last_move == pass {
-    while catalog.all.next_held(edit climb) is some((place, starts)) {
-      goes_out = add_plays(edit moves, hand, catalog.all.kinds[place], starts) | goes_out
-    }
-  } else {
-    last = @details[last_move]
-    beaten = catalog.kinds[last.shape]
-    goes_out = add_plays(edit moves, hand, beaten, catalog.replies(hand, beaten, last.rank))
-    while catalog.overrides.next_held(edit climb) is some((place, starts)) {
-      kind = catalog.overrides.kinds[place]
-      if kind.tier > beaten.tier {
-        goes_out = add_plays(edit moves, hand, kind, starts) | goes_out
-      }
-    }
-
-    moves.push(pass)
-  }
-
-  goes_out
-}
-
-// Returns true if one of the plays is the whole hand.
-inline fn add_plays(
-  edit moves: List<MoveId>,
-  hand: Cards,
-  kind: Kind,
-  starts: cards.Ranks,
-) -> Bool {
-  var goes_out = false
-  cards.each_rank(starts, rank => {
-    moves.push(play_id(kind.shape, rank))
-    goes_out = goes_out | (kind.cards_at(rank) == hand)
-  })
-
-  goes_out
 }
 
 // Removes the top frame's most promising choice, and returns its candidate.
