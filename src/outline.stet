@@ -3,10 +3,12 @@
 // Closing a gap could make a run out of cards that weren't neighbors. So an outline keeps a link,
 // in a rank's guard bit, wherever a run in the hand goes on to the next rank, and its runs only
 // follow those links. Neighbors that aren't in a run get no link, so more hands share an outline.
+part proofs/links
+
 import ./cards { Cards, Copies, Ranks, RunLength }
 import ./lanes { Words }
 import ./matching { Tally }
-import ./rules { Rules }
+import ./rules { Rules, Shape }
 
 // The count of each rank that's held, with its link.
 pub type Outline = u64
@@ -15,15 +17,21 @@ data RunSize { copies: Copies, length: RunLength }
 
 // The combinations that depend on which ranks a hand has, and not only on their order.
 pub type Bonds {
+  pub readonly rules: ProofOnly<Rules>,
   joins: Ranks,
   shortest_runs: List<RunSize>,
   named: List<Cards>,
   from_lowest_named: Ranks,
 }
+  claim @joins == @rules.joins and are_shortest(@shortest_runs, @rules.shapes)
 
 pub fn Bonds.new(rules: Rules) -> Bonds {
+  claim result.rules == rules
+
   var shortest_runs = List<RunSize>(), named = List<Cards>()
-  for shape in rules.shapes {
+  for index, shape in rules.shapes {
+    invariant are_shortest(shortest_runs, rules.shapes[..index])
+
     match shape.form {
       :named(pattern, lowest) => named.push(pattern << (4 * lowest))
       :run(copies, length) => {
@@ -39,17 +47,57 @@ pub fn Bonds.new(rules: Rules) -> Bonds {
 
   lowest_named = named.map(each => cards.lowest(each)).min() else 0
   from_lowest_named = cards.all_ranks <<% (4 * lowest_named)
-  Bonds { joins: rules.joins, shortest_runs, named, from_lowest_named }
+  Bonds { rules: proof_only(rules), joins: rules.joins, shortest_runs, named, from_lowest_named }
+}
+
+// Says whether a run of this size in the hand goes on from the rank to the next.
+spec fn goes_on(hand: Cards, joins: Ranks, copies: Int, length: Int, rank: Int) -> Bool {
+  any start in 0..16 {
+    start <= rank < start + length - 1 and cards.is_run(hand, joins, copies, length, start)
+  }
+}
+
+// Says whether these are just the ranks from which any of the rules' runs in the hand goes on.
+pub spec fn are_links(links: Ranks, rules: Rules, hand: Cards) -> Bool {
+  cards.is_rank_set(links) and every rank in 0..16 {
+    cards.has(links, rank) == any shape in rules.shapes {
+      shape.form is :run(copies, length) and goes_on(hand, rules.joins, copies, length, rank)
+    }
+  }
 }
 
 // Returns the ranks from which a run in the hand goes on to the next rank.
 pub inline fn Bonds.links(self, hand: Cards) -> Ranks {
+  claim are_links(result, @rules, hand)
+
   var links: Ranks = 0
-  for run in @shortest_runs {
-    starts = cards.run_starts(hand, @joins, run.copies, run.length)
-    for step in 0..run.length - 1 { links |= starts << (4 * step) }
+  for at, run in @shortest_runs {
+    invariant are_links_of(links, @shortest_runs[..at], @joins, hand)
+
+    more = run.links(@joins, hand)
+    proof one_more_run(links, more, @shortest_runs, at, @joins, hand)
+    links |= more
   }
 
+  proof shortest_runs_suffice(self, links, hand)
+  links
+}
+
+inline fn RunSize.links(self, joins: Ranks, hand: Cards) -> Ranks {
+  claim are_run_links(result, hand, joins, @copies, @length)
+
+  starts = cards.run_starts(hand, joins, @copies, @length)
+  links = spread(starts, @length)
+  proof spread_starts(links, starts, hand, joins, @copies, @length)
+  links
+}
+
+// Returns the ranks of the runs that start at these, apart from the last of each.
+inline fn spread(starts: Ranks, length: RunLength) -> Ranks {
+  claim if cards.is_rank_set(starts) { is_spread(result, starts, length) } by bits
+
+  var links: Ranks = 0
+  for step in 0..length - 1 { links |= starts << (4 * step) }
   links
 }
 
@@ -57,6 +105,8 @@ pub inline fn Bonds.links(self, hand: Cards) -> Ranks {
 pub data Marked { hand: Cards, links: Ranks, named: Ranks }
 
 pub inline fn Bonds.mark(self, hand: Cards) -> Marked {
+  claim result.hand == hand and are_links(result.links, @rules, hand)
+
   Marked { hand, links: @links(hand), named: @named_ranks(hand) }
 }
 
@@ -67,20 +117,89 @@ pub inline fn Marks.get(self, index: Int) -> Marked {
   Marked { hand: @hands[index], links: @links[index], named: @named[index] }
 }
 
+// Returns the `links` of four hands at once.
+inline fn RunSize.links_of_each(self, joins: Ranks, hands: Words) -> Words {
+  proved require @length > 1
+  claim every index in 0..4 {
+    are_run_links(result[index], hands[index], joins, @copies, @length)
+  }
+
+  var starts = lanes.words(index => cards.ranks_with(hands[index], @copies))
+  joined = lanes.words(index => starts[index] & joins)
+  prove every index in 0..4 {
+    cards.are_run_starts(starts[index], hands[index], joins, @copies, 1)
+  } by {
+    cards.runs_of_one(hands[index], joins, @copies)
+  }
+
+  for length in 1..@length {
+    invariant every index in 0..4 {
+      cards.are_run_starts(starts[index], hands[index], joins, @copies, length)
+    }
+
+    prove every index in 0..4 {
+      cards.are_run_starts(
+        joined[index] & (starts[index] >> 4),
+        hands[index],
+        joins,
+        @copies,
+        length + 1,
+      )
+    } by {
+      cards.one_longer(starts[index], hands[index], joins, @copies, length)
+    }
+
+    starts = lanes.words(index => joined[index] & (starts[index] >> 4))
+  }
+
+  var links = starts
+  prove every index in 0..4 { is_spread(links[index], starts[index], 2) } by {
+    spreads_from(starts[index])
+  }
+
+  for length in 2..@length {
+    invariant every index in 0..4 { is_spread(links[index], starts[index], length) }
+
+    prove every index in 0..4 {
+      is_spread(links[index] | (links[index] <<% 4), starts[index], length + 1)
+    } by {
+      spreads_further(links[index], starts[index], length)
+    }
+
+    links = lanes.words(index => links[index] | (links[index] <<% 4))
+  }
+
+  prove every index in 0..4 {
+    are_run_links(links[index], hands[index], joins, @copies, @length)
+  } by {
+    spread_starts(links[index], starts[index], hands[index], joins, @copies, @length)
+  }
+
+  links
+}
+
 pub inline fn Bonds.mark_each(self, hands: Words) -> Marks {
+  claim result.hands == hands
+  claim every index in 0..4 { are_links(result.links[index], @rules, hands[index]) }
+
   var links = lanes.words(_ => 0), named = lanes.words(_ => 0)
-  for run in @shortest_runs {
-    var starts = lanes.words(index => cards.ranks_with(hands[index], run.copies))
-    joined = lanes.words(index => starts[index] & @joins)
-    for _ in 1..run.length {
-      starts = lanes.words(index => joined[index] & (starts[index] >> 4))
+  for at, run in @shortest_runs {
+    invariant every index in 0..4 {
+      are_links_of(links[index], @shortest_runs[..at], @joins, hands[index])
     }
 
-    for _ in 2..run.length {
-      starts = lanes.words(index => starts[index] | (starts[index] <<% 4))
+    more = run.links_of_each(@joins, hands)
+    prove every index in 0..4 {
+      are_links_of(links[index] | more[index], @shortest_runs[..at + 1], @joins, hands[index])
+    } by {
+      one_more_run(links[index], more[index], @shortest_runs, at, @joins, hands[index])
     }
 
-    links = lanes.words(index => links[index] | starts[index])
+    links = lanes.words(index => links[index] | more[index])
+  }
+
+  prove every index in 0..4 { are_links(links[index], @rules, hands[index]) } by {
+    shortest_runs_suffice(self, links[index], hands[index])
   }
 
   for wanted in @named {
