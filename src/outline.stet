@@ -3,7 +3,7 @@
 // Closing a gap could make a run out of cards that weren't neighbors. So an outline keeps a link,
 // in a rank's guard bit, wherever a run in the hand goes on to the next rank, and its runs only
 // follow those links. Neighbors that aren't in a run get no link, so more hands share an outline.
-part proofs/links
+part proofs/gaps, proofs/links
 
 import ./cards { Cards, Copies, Ranks, RunLength }
 import ./lanes { Words }
@@ -24,6 +24,7 @@ pub type Bonds {
   from_lowest_named: Ranks,
 }
   claim @joins == @rules.joins and are_shortest(@shortest_runs, @rules.shapes)
+  claim are_top_ranks(@from_lowest_named)
 
 pub fn Bonds.new(rules: Rules) -> Bonds {
   claim result.rules == rules
@@ -234,11 +235,92 @@ inline fn Bonds.pinned_ranks(self, named_ranks: Ranks) -> Ranks {
 
 const has_pinned: u64 = 1 << 63
 
+// Says whether the outline has a run from that place. A link leads to the next place that has
+// cards.
+pub spec fn has_run(outline: Outline, copies: Int, length: Int, place: Int) -> Bool {
+  decreases max(length, 0)
+
+  if place < 0 or place >= 16 or cards.count(outline, place) < copies { return false }
+  length <= 1
+    or (cards.has(outline, place)
+      and has_run(outline, copies, length - 1, next_place(outline, place)))
+}
+
+// Returns 16 if no later place has cards.
+spec fn next_place(outline: Outline, place: Int) -> Int {
+  opaque
+  var next = 16
+  for above in 0..16 {
+    if 15 - above > place and cards.count(outline, 15 - above) > 0 { next = 15 - above }
+  }
+
+  next
+}
+
+// Says whether the outline is the hand with its ranks moved, where `ranks` has the rank that's at
+// each place. Each rank that's held is at just one place, and no run is created or destroyed.
+pub spec fn is_outline(outline: Outline, ranks: [u8], rules: Rules, hand: Cards) -> Bool {
+  has_same_cards(outline, ranks, hand) and every shape in rules.shapes {
+    if shape.form is :run(copies, length) {
+      every place in 0..16 {
+        has_run(outline, copies, length, place)
+          == (cards.count(outline, place) > 0
+            and cards.is_run(hand, rules.joins, copies, length, ranks[place]))
+      }
+    }
+  }
+}
+
+spec fn has_same_cards(outline: Outline, ranks: [u8], hand: Cards) -> Bool {
+  ranks.size == 16
+    and (every place in 0..16 {
+      if cards.count(outline, place) > 0 {
+        ranks[place] < 16
+          and cards.count(outline, place) == cards.count(hand, ranks[place])
+          and every other in 0..place {
+            cards.count(outline, other) == 0 or ranks[other] != ranks[place]
+          }
+      }
+    })
+    and every rank in 0..16 {
+      if cards.count(hand, rank) > 0 {
+        any place in 0..16 { cards.count(outline, place) > 0 and ranks[place] == rank }
+      }
+    }
+}
+
+pub spec fn Bonds.is_marked(self, marked: Marked) -> Bool {
+  cards.is_packed(marked.hand) and are_links(marked.links, @rules, marked.hand)
+}
+
+// Returns the rank that's at each place of the hand's `outline`.
+pub spec fn Bonds.ranks_in_order(self, marked: Marked) -> [u8] {
+  range_list(0, 16).map(place => u8.wrap(rank_at(marked.hand, @pinned_ranks(marked.named), place)))
+}
+
 pub inline fn Bonds.outline(self, marked: Marked) -> Outline {
+  claim if @is_marked(marked) {
+    is_outline(result, @ranks_in_order(marked), @rules, marked.hand)
+  }
+
   Marked { hand, links, named } = marked
   pinned = @pinned_ranks(named)
   staying = (hand | links) & whole_digits(pinned)
-  close_gaps((hand | links) ^ staying) | staying | (pinned & has_pinned)
+  closed = close_gaps((hand | links) ^ staying)
+  proof if @is_marked(marked) {
+    links_join_cards(links, @rules, hand)
+    unpinned_ranks(hand, links, pinned)
+    closing_keeps_links(closed, hand, links, pinned, @ranks_in_order(marked))
+    links_keep_runs(
+      with_pinned(closed, hand | links, pinned),
+      @ranks_in_order(marked),
+      @rules,
+      hand,
+      links,
+    )
+  }
+
+  closed | staying | (pinned & has_pinned)
 }
 
 // An outline whose ranks outside runs come first, in order of their counts. For each of its places,
@@ -311,8 +393,13 @@ inline fn remove_gap(word: u64, gap: cards.Rank) -> u64 {
 }
 
 spec fn one_gap_at_a_time(marked: u64) -> u64 {
+  claim is_closed_from(result, marked, 0)
+
   var word = marked
   for above in 0..16 {
+    invariant is_closed_from(word, marked, 16 - above)
+
+    proof one_more_gap(word, marked, 15 - above)
     if cards.count(word, 15 - above) == 0 { word = remove_gap(word, 15 - above) }
   }
 
