@@ -3,6 +3,8 @@
 // A count of cards is at most 112, and a lane holds at most the sum of two counts and a few more.
 // So the sums and differences in lanes never wrap, and are written with +% and -% to stay in
 // vectors.
+part proofs/sorting
+
 import ./matching { Tally }
 
 pub const batch_size = 4
@@ -112,20 +114,59 @@ pub inline fn least_of_each(rows: [Row; 8]) -> Row {
 
 // Sorts sixteen bytes with a bitonic network.
 pub inline fn sorted(bytes: Tally) -> Tally {
+  claim has_same_bytes(result, bytes)
+  claim every later in 0..16 {
+    every place in 0..later { result[place] <= result[later] }
+  }
+
   fours = order(order(order(bytes, 1), 3), 1)
   eights = order(order(order(fours, 7), 2), 1)
-  order(order(order(order(eights, 15), 4), 2), 1)
+  whole = order(order(order(order(eights, 15), 4), 2), 1)
+  prove every least: u8 {
+    reaching(whole, least) == sorted_bits(reaching(bytes, least))
+  }
+
+  proof masks_decide(whole, bytes)
+  whole
 }
 
 // Puts each byte in order with the one whose place differs by those bits.
-inline fn order(bytes: Tally, bits: Int) -> Tally {
+inline fn order(bytes: Tally, bits: Place) -> Tally {
+  proved require bits > 0
+  claim has_same_bytes(result, bytes)
+  claim every least: u8 {
+    reaching(result, least) == order_bits(reaching(bytes, least), bits)
+  } by {
+    ordering_bits(result, bytes, bits, least)
+  }
+
   var ordered = [u8(0); width]
   for place in 0..width {
+    invariant every done in 0..place { ordered[done] == ordered_byte(bytes, bits, done) }
+
     (own, other) = (bytes[place], bytes[(place ^ bits) & 15])
     ordered[place] = if place < place ^ bits { min(own, other) } else { max(own, other) }
   }
 
+  proof ordering_keeps_bytes(ordered, bytes, bits)
   ordered
+}
+
+// Each has all the bytes of the other, and the first has no repeats unless the second does.
+pub spec fn has_same_bytes(moved: Tally, bytes: Tally) -> Bool {
+  (every place in 0..16 {
+    any other in 0..16 { moved[place] == bytes[other] }
+  })
+    and (every place in 0..16 {
+      any other in 0..16 { moved[other] == bytes[place] }
+    })
+    and if all_differ(bytes) { all_differ(moved) }
+}
+
+pub spec fn all_differ(bytes: Tally) -> Bool {
+  every place in 0..16 {
+    every other in 0..16 { place == other or bytes[place] != bytes[other] }
+  }
 }
 
 pub inline fn each_move(visit: fn(Int)) {

@@ -49,4 +49,8 @@ pub inline fn most_pairs(higher: Tally, lower: Tally) -> Int {
 }
 
 // Returns the four bits of each rank.
-pub inline fn each_digit(word: u64) -> Tally { tally(word & low_halves, (word >> 4) & low_halves) }
+pub inline fn each_digit(word: u64) -> Tally {
+  claim every rank in 0..16 { result[rank] == (word >> (4 * rank)) & 15 }
+
+  tally(word & low_halves, (word >> 4) & low_halves)
+}

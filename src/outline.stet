@@ -328,36 +328,64 @@ pub inline fn Bonds.outline(self, marked: Marked) -> Outline {
 pub data SortedOutline { outline: Outline, ranks: Tally, counts: Tally, is_linked: Tally }
 
 pub inline fn Bonds.sorted_outline(self, marked: Marked) -> SortedOutline {
+  claim if @is_marked(marked) {
+    is_outline(result.outline, result.ranks, @rules, marked.hand)
+  }
+
+  claim every place in 0..16 { result.counts[place] == cards.count(result.outline, place) }
+
   Marked { hand, links, named } = marked
-  linked = marked.linked()
   pinned = @pinned_ranks(named)
-
-  // Each key is a class and a rank. Gaps sort just before the pinned ranks, which so stay in place.
   digits = matching.each_digit(hand | links)
-  is_linked = matching.each_digit(linked >> 3)
+  is_linked = matching.each_digit(marked.linked() >> 3)
+  keys = sort_keys(digits, is_linked, pinned)
+  in_order = lanes.sorted(keys)
+  ranks = tally(place => in_order[place] & 15)
+  moved = tally(place => digits[Int(ranks[place] & 15)])
+  packed = from_digits(moved)
+  proof sorted_counts(packed, moved, pinned)
+  proof if @is_marked(marked) {
+    links_join_cards(links, @rules, hand)
+    keys_keep_links_together(keys, digits, is_linked, hand, links, pinned)
+    sorting_keeps_links(packed, ranks, keys, in_order, hand, links, pinned)
+    links_keep_runs(packed | (pinned & has_pinned), ranks, @rules, hand, links)
+  }
+
+  SortedOutline {
+    outline: packed | (pinned & has_pinned),
+    ranks,
+    counts: tally(place => moved[place] & 7),
+    is_linked: tally(place => is_linked[Int(ranks[place] & 15)]),
+  }
+}
+
+inline fn tally(value: fn(cards.Rank) -> u8) -> Tally {
+  var made = [u8(0); cards.max_ranks]
+  for place in 0..cards.max_ranks { made[place] = value(place) }
+  made
+}
+
+// Each key is a class and a rank. Gaps sort just before the pinned ranks, which so stay in place.
+inline fn sort_keys(digits: Tally, is_linked: Tally, pinned: Ranks) -> Tally {
+  claim every rank in 0..16 {
+    result[rank] == sort_key(digits[rank], is_linked[rank], pinned, rank)
+  }
+
+  tally(rank => sort_key(digits[rank], is_linked[rank], pinned, rank))
+}
+
+inline fn sort_key(own: u8, is_linked: u8, pinned: Ranks, rank: cards.Rank) -> u8 {
   first_pinned = u8(pinned.trailing_zeros() / 4)
-  var keys = [u8(0); cards.max_ranks]
-  for rank in 0..cards.max_ranks {
-    held = if is_linked[rank] != 0 { 8 } else { digits[rank] }
-    class = if u8(rank) >= first_pinned { 10 } else if held == 0 { 9 } else { held }
-    keys[rank] = (class <<% 4) | u8(rank)
-  }
+  held = if is_linked != 0 { 8 } else { own }
+  class = if u8(rank) >= first_pinned { 10 } else if held == 0 { 9 } else { held }
+  (class <<% 4) | u8(rank)
+}
 
-  var sorted = SortedOutline { outline: 0, ranks: lanes.sorted(keys), counts: digits, is_linked }
-  var moved = [u8(0); cards.max_ranks], packed = [u8(0); cards.max_ranks]
-  for place in 0..cards.max_ranks {
-    sorted.ranks[place] &= 15
-    moved[place] = digits[Int(sorted.ranks[place] & 15)]
-    sorted.counts[place] = moved[place] & 7
-    sorted.is_linked[place] = is_linked[Int(sorted.ranks[place] & 15)]
-  }
+inline fn from_digits(digits: Tally) -> u64 {
+  proved require every place in 0..16 { digits[place] < 16 }
+  claim every place in 0..16 { digit(result, place) == digits[place] }
 
-  for at in 0..cards.max_ranks {
-    packed[at] = moved[2 * at % 16] | (moved[2 * at % 16 + 1] <<% 4)
-  }
-
-  sorted.outline = packed.load_le64(0) | (pinned & has_pinned)
-  sorted
+  tally(at => digits[2 * at % 16] | (digits[2 * at % 16 + 1] <<% 4)).load_le64(0)
 }
 
 // Turns each four bits that are 1 into 15. The shift may lose the top bit, which the borrow
