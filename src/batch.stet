@@ -4,8 +4,8 @@ import ./catalog { Catalog, Kind }
 import ./game { Move }
 import ./lanes { Lane, Row, Words, batch_size, row }
 import ./matching { Tally, above_each_rank, each_digit }
-import ./outline { Marks }
-import ./rules { Play }
+import ./outline { Marks, are_links }
+import ./rules { Play, Rules }
 import ./splits { Splitter }
 
 // The number of a move: 0 for a pass, and then one for each shape at each rank.
@@ -48,15 +48,28 @@ pub data MoveDetails {
   above: Tally = [0; cards.max_ranks],
   facts: Tally,
   tricks: [u32; 2] = [0; 2],  // See `trick_code`.
-  shape: Size = 0,
-  rank: Rank = 0,
+}
+
+// The cards that a move takes from its player. A pass costs none.
+pub spec fn cost_of(rules: Rules, move: MoveId) -> Cards {
+  if play_of(move) is some(play) { rules.laid(play) } else { 0 }
+}
+
+pub spec fn have_costs(details: [MoveDetails], rules: Rules) -> Bool {
+  every move, each in details { each.played == cost_of(rules, move) }
 }
 
 // Returns the details of each move, by its number.
 pub fn all_moves(catalog: Catalog) -> List<MoveDetails> {
+  claim have_costs(result, catalog.rules)
+
   var moves: List<MoveDetails> = [MoveDetails { facts: facts(fact => fact_of_pass(fact)) }]
-  for kind in catalog.kinds {
+  for shape, kind in catalog.kinds {
+    invariant moves.size == 1 + 16 * shape and have_costs(moves, catalog.rules)
+
     for rank in 0..cards.max_ranks {
+      invariant moves.size == 1 + 16 * shape + rank and have_costs(moves, catalog.rules)
+
       played = kind.cards_at(rank)
       moves.push(MoveDetails {
         played,
@@ -64,8 +77,6 @@ pub fn all_moves(catalog: Catalog) -> List<MoveDetails> {
         above: above_each_rank(played),
         facts: facts(fact => fact_of_play(fact, kind, u8(rank))),
         tricks: [trick_code(kind, has_reply: false), trick_code(kind, has_reply: true)],
-        shape: kind.shape,
-        rank,
       })
     }
   }
@@ -134,6 +145,12 @@ pub inline fn Batch.new(
   moves: [MoveId],
 ) -> Batch {
   require moves.size == batch_size
+  claim splitter.bonds.rules == old splitter.bonds.rules
+  claim every index in 0..4 {
+    moves[index] < details.size
+      and result.marks.hands[index] == hand - details[moves[index]].played
+      and are_links(result.marks.links[index], splitter.bonds.rules, result.marks.hands[index])
+  }
 
   (a, b, c, d) = (details[moves[0]], details[moves[1]], details[moves[2]], details[moves[3]])
   played = [a.played, b.played, c.played, d.played]

@@ -9,7 +9,8 @@ import ./batch { Batch, MoveDetails }
 import ./cards { Cards }
 import ./lanes { Row, Words, row }
 import ./matching { Tally }
-import ./outline { Bonds, Marked, Outline, SortedOutline }
+import ./outline { Bonds, Marked, Outline, SortedOutline, outlines }
+import ./rules { Rules }
 import ./splits { Splitter }
 
 // A byte for each place in the mover's outline. It has 2 for each lower rank of the waiter's and 1
@@ -44,6 +45,11 @@ inline fn covers(own: Sketch, other: Sketch) -> Bool {
 // trick's code, so with the same outlines, the same tag means the same trick.
 pub type Essence { entry: Entry, pub readonly tag: u32, sketch: Sketch }
 
+// Says whether what's stored for each hand has just the cards and the runs of that hand.
+pub spec fn Essence.has_outlines_of(self, rules: Rules, mover: Cards, waiter: Cards) -> Bool {
+  outlines(@entry.mover, rules, mover) and outlines(@entry.waiter, rules, waiter)
+}
+
 // Different essences seldom have the same fingerprint.
 pub inline fn Essence.fingerprint(self) -> u64 {
   mix(@entry.heights.load_le64(0) ^ u64(@tag)) ^ @entry.heights.load_le64(8)
@@ -52,8 +58,16 @@ pub inline fn Essence.fingerprint(self) -> u64 {
 // The part of an essence that the waiter's cards don't change.
 pub type Mover { sorted: SortedOutline, hash: u64, top_runs: Tally }
 
+pub spec fn Mover.is_of(self, rules: Rules, hand: Cards) -> Bool {
+  outlines(@sorted.outline, rules, hand)
+}
+
 // `top_runs` is as in a Summary.
 pub inline fn Mover.new(bonds: Bonds, marked: Marked, top_runs: Tally) -> Mover {
+  claim if outline.are_links(marked.links, bonds.rules, marked.hand) {
+    result.is_of(bonds.rules, marked.hand)
+  }
+
   sorted = bonds.sorted_outline(marked)
   Mover { sorted, hash: mix(sorted.outline), top_runs }
 }
@@ -69,6 +83,13 @@ pub type Essences {
 }
 
 pub inline fn Mover.facing(self, bonds: Bonds, waiters: Batch) -> Essences {
+  claim result.mover == @sorted.outline
+  claim every index in 0..4 {
+    if outline.are_links(waiters.marks.links[index], bonds.rules, waiters.marks.hands[index]) {
+      outlines(result.waiters[index], bonds.rules, waiters.marks.hands[index])
+    }
+  }
+
   held = row(lane => min(waiters.counts[lane], 1))
   below = lanes.total_below(held)
   by_rank = row(lane => below[lane] +% below[lane] +% held[lane])
@@ -123,6 +144,8 @@ pub inline fn essence_of(
   waiter: Cards,
   move: MoveDetails,
 ) -> Essence {
+  claim result.has_outlines_of(splitter.bonds.rules, mover, waiter)
+
   marked = splitter.bonds.mark(mover)
   top_runs = splitter.summary(marked.bonded()).top_runs
   waiters = Batch.after(edit splitter, waiter, move)

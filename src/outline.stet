@@ -271,6 +271,13 @@ pub spec fn is_outline(outline: Outline, ranks: [u8], rules: Rules, hand: Cards)
   }
 }
 
+// The same, for some order of the ranks. Every hand that's read or played from is packed.
+pub spec fn outlines(outline: Outline, rules: Rules, hand: Cards) -> Bool {
+  if cards.is_packed(hand) {
+    any ranks: List<u8> { is_outline(outline, ranks, rules, hand) }
+  }
+}
+
 spec fn has_same_cards(outline: Outline, ranks: [u8], hand: Cards) -> Bool {
   ranks.size == 16
     and (every place in 0..16 {

@@ -9,6 +9,7 @@ import ./rules { Form, Play, Rules, Shape }
 pub data Puzzle { rules: Rules, players: [Text; 2], start: Position }
 
 type Hand { player: Text, held: Cards }
+  claim cards.is_packed(@held)
 
 // The play on the table is read last, since its combination may be defined below it.
 type TableLine { number: Int, text: Text }
@@ -30,6 +31,9 @@ spec fn only_adds(earlier: [Shape], shapes: [Shape], overrides: Bool) -> Bool {
 
 pub fn parse(text: Str) -> Puzzle {
   claim if succeeds { result.rules.could_lie(result.start.on_table) }
+  claim if succeeds {
+    cards.is_packed(result.start.mover) and cards.is_packed(result.start.waiter)
+  }
 
   // An override beats any play of an ordinary shape, or of one that was read before it. No other
   // play beats one of another shape.

@@ -34,6 +34,13 @@ data Candidate {
   has_reply: Bool = false,
 }
 
+// The move costs its player just its cards, so none if it's a pass. The essence is that of the
+// position after it, in which the other player is to move.
+spec fn Candidate.follows(self, rules: Rules, hand: Cards, other: Cards) -> Bool {
+  @left.hand == hand - batch.cost_of(rules, @move)
+    and @essence.has_outlines_of(rules, other, @left.hand)
+}
+
 // A candidate that's still to be searched.
 data Choice { promise: Int, candidate: Size }
 
@@ -66,6 +73,12 @@ pub type Search {
   verdicts: List<Verdict> = [],
   pub findings: Findings = Findings.new(),
   pub readonly searched: Int = 0,
+}
+  claim batch.have_costs(@details, @splitter.catalog.rules)
+  claim are_marked(@candidates, @splitter.catalog.rules)
+
+spec fn are_marked(candidates: [Candidate], rules: Rules) -> Bool {
+  every each in candidates { outline.are_links(each.left.links, rules, each.left.hand) }
 }
 
 data Verdict { goal: Size, mover_wins: Bool }
@@ -179,6 +192,23 @@ inline fn Search.is_lost(self, board: Board, essence: Essence) -> Bool {
 // Starts on the position that a candidate leads to. Returns true if the mover has a win that needs
 // no search, and otherwise adds a frame.
 inline fn Search.open(edit self, board: Board, hand: Cards, cause: Size) -> Bool {
+  spec rules = old @splitter.catalog.rules
+  spec before = old @candidates[cause]
+
+  // Each move that's kept is legal, and leads where the rules say.
+  claim if not result and rules.could_lie(batch.play_of(before.move)) {
+    every index in old @candidate_count..@candidate_count {
+      index < @candidates.size
+        and game.is_legal(
+          rules,
+          hand,
+          batch.play_of(before.move),
+          batch.move_of(@candidates[index].move),
+        )
+        and @candidates[index].follows(rules, hand, before.left.hand)
+    }
+  }
+
   @searched += 1
   Candidate { left: waiter, move: last_move, .. } = copy @candidates[cause]
   place = @splitter.find(waiter.bonded())
@@ -192,7 +222,7 @@ inline fn Search.open(edit self, board: Board, hand: Cards, cause: Size) -> Bool
   if is_large and @has_sure_win(@position_at(hand, cause)) { return true }
 
   first = @candidate_count
-  end = @write_candidates(board, hand, next, matchup)
+  end = @write_candidates(board, hand, next, matchup, proof_only(waiter.hand))
   for candidate in @candidates[first..end] {
     if @is_lost(board, candidate.essence) { return true }
   }
@@ -242,13 +272,35 @@ inline fn Search.write_candidates(
   hand: Cards,
   next: Mover,
   matchup: Matchup,
+  other: ProofOnly<Cards>,
 ) -> Size {
+  proved require next.is_of(@splitter.catalog.rules, other)
+  claim @splitter.catalog.rules == old @splitter.catalog.rules
+  claim @candidate_count <= result <= @candidates.size
+  claim every index in @candidate_count..result {
+    (old @moves).has(@candidates[index].move)
+      and @candidates[index].follows(@splitter.catalog.rules, hand, other)
+  }
+
   move_count = @moves.size
-  for _ in 1..batch_size { @moves.push(pass) }
+  for _ in 1..batch_size {
+    invariant (old @moves).is_prefix_of(@moves)
+
+    @moves.push(pass)
+  }
+
   var end = @candidate_count
   if @candidates.size < end + @moves.size { @candidates.grow_to(end + @moves.size, Candidate {}) }
 
   for start in 0..move_count by batch_size {
+    invariant @splitter.catalog.rules == old @splitter.catalog.rules
+      and @candidate_count <= end <= @candidates.size
+    invariant are_marked(@candidates, @splitter.catalog.rules)
+    invariant every index in @candidate_count..end {
+      (old @moves).has(@candidates[index].move)
+        and @candidates[index].follows(@splitter.catalog.rules, hand, other)
+    }
+
     moves = @moves[start..start + batch_size]
     left = Batch.new(edit @splitter, hand, @details, moves)
     essences = next.facing(@splitter.bonds, left)

@@ -94,9 +94,11 @@ pub type Splitter {
   // The smallest set, apart from the ordinary single. Fewer cards of a rank than this are singles.
   smallest_set: Copies?,
 }
+  claim @bonds.rules == @catalog.rules
 
 pub fn Splitter.new(rules: Rules, cache_size: Size) -> Splitter {
   require cache_size.is_power_of_two()
+  claim result.catalog.rules == rules
 
   catalog = Catalog.new(rules)
   sets = catalog.kinds.filter(kind => kind.is_set() and (kind.copies > 1 or kind.tier > 0))
