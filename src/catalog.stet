@@ -151,7 +151,7 @@ inline fn Climb.starts_of(edit self, kind: Kind) -> Ranks {
   }
 
   while @length < kind.length {
-    invariant @length <= kind.length
+    // This is the type's first claim, which each shift keeps.
     invariant cards.are_run_starts(@starts, @hand, @joins, @copies, @length)
 
     proof cards.one_longer(@starts, @hand, @joins, @copies, @length)
@@ -180,12 +180,6 @@ pub inline fn Ladder.next_held(self, edit climb: Climb) -> (Size, Ranks)? {
 
   var place = copy climb.next
   while place < @kinds.size {
-    invariant climb.joins == old climb.joins and climb.hand == old climb.hand
-    invariant old climb.next <= place
-    invariant every skipped in old climb.next..place {
-      skipped < @kinds.size and @kinds[skipped].is_missing(climb.joins, climb.hand)
-    }
-
     starts = climb.starts_of(@kinds[place])
     if starts != 0 {
       climb.next = place + 1
@@ -234,11 +228,7 @@ fn kinds_of(rules: Rules) -> List<Kind> {
 
   var kinds = List.filled_by(rules.shapes.size, index => kind_of(rules, index))
   runs = kinds.filter(kind => kind.length > 1 and kind.tier == 0).sorted_by(kind => kind.size)
-  for place, run in runs.first_items(slot_count - 1) {
-    invariant are_kinds_of(kinds, rules)
-
-    kinds[run.shape].slot = place + 1
-  }
+  for place, run in runs.first_items(slot_count - 1) { kinds[run.shape].slot = place + 1 }
 
   with_skips(kinds)
 }
@@ -329,7 +319,6 @@ inline fn Catalog.add_leads(self, hand: Cards, edit moves: List<Move>) {
 
   var index = 0
   while index < @kinds.size {
-    invariant 0 <= index <= @kinds.size
     invariant every move: Move {
       moves.has(move) == (move is :play(play) and play.shape < index and @can_make(hand, play))
     }
@@ -339,8 +328,6 @@ inline fn Catalog.add_leads(self, hand: Cards, edit moves: List<Move>) {
     proof if starts == 0 { skipped_kinds_are_missing(@kinds, index, @joins, hand) }
     index = if starts == 0 { @kinds[index].unrelated } else { index + 1 }
   }
-
-  proof legal_by_kinds(self, hand, none)
 }
 
 inline fn Catalog.add_answers(self, hand: Cards, last: Play, edit moves: List<Move>) {

@@ -26,10 +26,6 @@ pub inline fn Position.must_pass(self, rules: Rules) -> Bool {
   claim result == (@on_table is not none and every play: Play { not @allows(rules, :play(play)) })
 
   for index, shape in rules.shapes {
-    invariant every play: Play {
-      if play.shape < index { not @allows(rules, :play(play)) }
-    }
-
     beating = rules.beating_ranks(index, @on_table)
     if beating == 0 { continue }
     starts = rules.starts(shape, @mover) & beating

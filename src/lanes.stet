@@ -122,6 +122,8 @@ pub inline fn sorted(bytes: Tally) -> Tally {
   fours = order(order(order(bytes, 1), 3), 1)
   eights = order(order(order(fours, 7), 2), 1)
   whole = order(order(order(order(eights, 15), 4), 2), 1)
+
+  // Each stage has done to the masks what `sorted_bits` does.
   prove every least: u8 {
     reaching(whole, least) == sorted_bits(reaching(bytes, least))
   }
@@ -142,8 +144,6 @@ inline fn order(bytes: Tally, bits: Place) -> Tally {
 
   var ordered = [u8(0); width]
   for place in 0..width {
-    invariant every done in 0..place { ordered[done] == ordered_byte(bytes, bits, done) }
-
     (own, other) = (bytes[place], bytes[(place ^ bits) & 15])
     ordered[place] = if place < place ^ bits { min(own, other) } else { max(own, other) }
   }

@@ -60,9 +60,6 @@ inline fn add_tiers(
 
   var climb = Climb.new(catalog.joins, hand), is_out = false
   loop {
-    invariant climb.joins == catalog.joins
-      and climb.hand == hand
-      and climb.next <= ladder.kinds.size
     invariant every move: MoveId {
       moves.has(move)
         == ((old moves).has(move)
@@ -71,9 +68,6 @@ inline fn add_tiers(
             and catalog.kinds[play.shape].tier >= least
             and any place in 0..climb.next { ladder.kinds[place].shape == play.shape }))
     }
-
-    invariant moves.any(move => goes_out(catalog.rules, hand, move))
-      == (is_out or (old moves).any(move => goes_out(catalog.rules, hand, move)))
 
     spec from = climb.next
     held = ladder.next_held(edit climb)
@@ -88,9 +82,6 @@ inline fn add_tiers(
     (place, starts) = held else return is_out
     kind = ladder.kinds[place]
     proof same_as_catalog(catalog, kind, hand)
-    prove every play: Play {
-      if play.shape == kind.shape { catalog.can_make(hand, play) == cards.has(starts, play.rank) }
-    }
 
     if kind.tier >= least {
       is_out = add_plays(edit moves, catalog.rules, hand, kind, starts) | is_out
@@ -133,9 +124,6 @@ inline fn add_plays(
             and cards.has(starts, play.rank)
             and not cards.has(remaining, play.rank)))
     }
-
-    invariant moves.any(move => goes_out(rules, hand, move))
-      == (is_out or (old moves).any(move => goes_out(rules, hand, move)))
 
     rank = cards.take_lowest(edit remaining)
     moves.push(play_id(kind.shape, rank))

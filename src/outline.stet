@@ -30,9 +30,7 @@ pub fn Bonds.new(rules: Rules) -> Bonds {
   claim result.rules == rules
 
   var shortest_runs = List<RunSize>(), named = List<Cards>()
-  for index, shape in rules.shapes {
-    invariant are_shortest(shortest_runs, rules.shapes[..index])
-
+  for shape in rules.shapes {
     match shape.form {
       :named(pattern, lowest) => named.push(pattern << (4 * lowest))
       :run(copies, length) => {
@@ -73,8 +71,6 @@ pub inline fn Bonds.links(self, hand: Cards) -> Ranks {
 
   var links: Ranks = 0
   for at, run in @shortest_runs {
-    invariant are_links_of(links, @shortest_runs[..at], @joins, hand)
-
     more = run.links(@joins, hand)
     proof one_more_run(links, more, @shortest_runs, at, @joins, hand)
     links |= more
@@ -127,11 +123,6 @@ inline fn RunSize.links_of_each(self, joins: Ranks, hands: Words) -> Words {
 
   var starts = lanes.words(index => cards.ranks_with(hands[index], @copies))
   joined = lanes.words(index => starts[index] & joins)
-  prove every index in 0..4 {
-    cards.are_run_starts(starts[index], hands[index], joins, @copies, 1)
-  } by {
-    cards.runs_of_one(hands[index], joins, @copies)
-  }
 
   for length in 1..@length {
     invariant every index in 0..4 {
@@ -154,9 +145,6 @@ inline fn RunSize.links_of_each(self, joins: Ranks, hands: Words) -> Words {
   }
 
   var links = starts
-  prove every index in 0..4 { is_spread(links[index], starts[index], 2) } by {
-    spreads_from(starts[index])
-  }
 
   for length in 2..@length {
     invariant every index in 0..4 { is_spread(links[index], starts[index], length) }

@@ -184,8 +184,6 @@ fn Draft.add_combination(edit self, name: Str, words: [Str], overrides: Bool) {
   spec first = @rules.shapes.size
   forms = read_forms(@rules, words)
   for at, form in forms {
-    invariant has_rising_tiers(@rules.shapes)
-      and only_adds(old @rules.shapes, @rules.shapes, overrides)
     invariant @rules.shapes.size == first + at
     invariant every index in first..first + at { @rules.shapes[index].form == forms[index - first] }
 

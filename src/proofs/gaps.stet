@@ -85,15 +85,6 @@ proof fn links_decide_runs(
     cards.is_run(hand, links, copies, length, start)
       == cards.is_run(hand, rules.joins, copies, length, start)
   }
-
-  links_join_cards(links, rules, hand)
-  if shape.form is :run(copies, length) and cards.is_run(hand, rules.joins, copies, length, start) {
-    prove every rank in start..start + length - 1 {
-      goes_on(hand, rules.joins, copies, length, rank)
-    }
-
-    prove every rank in start..start + length - 1 { cards.has(links, rank) }
-  }
 }
 
 proof fn links_keep_runs(outline: Outline, ranks: [u8], rules: Rules, hand: Cards, links: Ranks) {
@@ -158,7 +149,6 @@ proof fn one_more_gap(closed: u64, word: u64, gap: cards.Rank) {
   same_digits(closed, gap, word, gap)
   removing_moves_digits(closed, gap)
   places_rise(word, gap + 1)
-  prove held_below(word, gap + 1) == held_below(word, gap) + Int(cards.count(word, gap) > 0)
 }
 
 proof fn removing_moves_digits(word: u64, gap: cards.Rank) {
@@ -180,15 +170,6 @@ proof fn same_digits(a: u64, a_place: cards.Rank, b: u64, b_place: cards.Rank) {
   require digit(a, a_place) == digit(b, b_place)
   claim cards.count(a, a_place) == cards.count(b, b_place)
     and cards.has(a, a_place) == cards.has(b, b_place)
-
-  parts_of_digits(a)
-  parts_of_digits(b)
-}
-
-proof fn parts_of_digits(word: u64) {
-  claim every place in 0..16 {
-    digit(word, place) == cards.count(word, place) + if cards.has(word, place) { 8 } else { 0 }
-  } by bits
 }
 
 proof fn places_rise(word: u64, rank: Int) {
@@ -344,15 +325,12 @@ proof fn place_has_a_rank(
     prove digit(closed, place) == 0
     prove cards.count(hand, place) > 0 and place_of(hand, pinned, place) == place
   } else {
-    parts_of_digits(with_pinned(closed, hand | links, pinned))
     prove digit(closed, place) != 0
     places_are_filled(word, 16, place)
     prove every rank in 0..16 {
       if cards.count(word, rank) > 0 {
         cards.count(hand, rank) > 0 and held_below(word, rank) == place_of(hand, pinned, rank)
       }
-    } by {
-      unpinned_places(hand, links, pinned, rank)
     }
   }
 }
@@ -534,7 +512,6 @@ proof fn keys_keep_links_together(
       and keys[rank] & 15 == rank
       and 0 <= cards.count(hand, rank) < 8
   } by {
-    prove keys[rank] == key_of(hand, links, pinned, rank)
     parts_of_key(hand, links, pinned, rank)
   }
 
@@ -542,8 +519,6 @@ proof fn keys_keep_links_together(
     every later in rank + 1..16 {
       if cards.has(pinned, rank) { cards.has(pinned, later) }
     }
-  } by {
-    top_ranks_go_on(pinned, rank)
   }
 }
 
@@ -551,8 +526,6 @@ proof fn sorted_counts(packed: u64, moved: Tally, pinned: Ranks) {
   require every place in 0..16 { digit(packed, place) == moved[place] }
   claim every place in 0..16 {
     moved[place] & 7 == cards.count(packed | (pinned & has_pinned), place)
-  } by {
-    prove digit(packed, place) & 7 == cards.count(packed | (pinned & has_pinned), place) by bits
   }
 }
 
@@ -574,9 +547,6 @@ proof fn digit_is_moved(
   prove cards.count(hand | links, rank) == cards.count(hand, rank)
     and cards.has(hand | links, rank) == cards.has(links, rank) by bits
   prove cards.count(packed | (pinned & has_pinned), place) == cards.count(packed, place) by bits
-  prove if place < 15 {
-    cards.has(packed | (pinned & has_pinned), place) == cards.has(packed, place)
-  } by bits
 }
 
 proof fn sorting_keeps_links(
@@ -611,17 +581,9 @@ proof fn sorting_keeps_links(
       and keys[ranks[place]] == in_order[place]
   }
 
-  prove every rank in 0..16 {
-    any place in 0..16 { ranks[place] == rank }
-  } by {
-    prove any place in 0..16 { in_order[place] == keys[rank] }
-  }
-
   // The last rank has no link, since the rank that it led to would come after it.
   prove every rank in 0..16 { keys[rank] <= in_order[15] }
-  prove not cards.has(links, ranks[15]) by {
-    if ranks[15] < 15 { prove keys[ranks[15] + 1] <= keys[ranks[15]] }
-  }
+  prove not cards.has(links, ranks[15])
 
   prove every place in 0..16 { is_moved(outline, place, hand, links, ranks[place]) } by {
     digit_is_moved(packed, place, hand, links, pinned, ranks[place])

@@ -33,11 +33,6 @@ spec fn is_spread(links: Ranks, starts: Ranks, length: Int) -> Bool {
   }
 }
 
-proof fn spreads_from(starts: Ranks) {
-  require cards.is_rank_set(starts)
-  claim is_spread(starts, starts, 2) by bits
-}
-
 proof fn spreads_further(links: Ranks, starts: Ranks, length: RunLength) {
   require length > 1, is_spread(links, starts, length)
   claim is_spread(links | (links <<% 4), starts, length + 1) by bits

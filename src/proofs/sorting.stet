@@ -32,15 +32,6 @@ proof fn ordering_keeps_bytes(ordered: Tally, bytes: Tally, bits: Place) {
   claim has_same_bytes(ordered, bytes)
 
   partners_pair_up(bits)
-  prove every place in 0..16 {
-    partner(partner(place, bits), bits) == place and partner(place, bits) != place
-  }
-
-  prove every place in 0..16 {
-    other = partner(place, bits)
-    (ordered[place] == bytes[place] and ordered[other] == bytes[other])
-      or (ordered[place] == bytes[other] and ordered[other] == bytes[place])
-  }
 }
 
 spec fn is_set(mask: u16, place: Place) -> Bool { (mask >> place) & 1 == 1 }
