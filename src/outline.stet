@@ -3,7 +3,7 @@
 // Closing a gap could make a run out of cards that weren't neighbors. So an outline keeps a link,
 // in a rank's guard bit, wherever a run in the hand goes on to the next rank, and its runs only
 // follow those links. Neighbors that aren't in a run get no link, so more hands share an outline.
-part proofs/gaps, proofs/links
+part proofs/closing, proofs/gaps, proofs/keys, proofs/links
 
 import ./cards { Cards, Copies, Ranks, RunLength }
 import ./lanes { Words }
