@@ -51,6 +51,34 @@ fn numbered(n: Int) -> Essence {
   Essence { entry, tag: u32.wrap(mix(u64(n))), sketch: 0 }
 }
 
+// The sketch only covers the first places, and only low heights.
+test "at every place, a loss is refused for a greater height or a new reply" {
+  for place in 0..16 {
+    for (lost, asked, is_settled) in [
+      (20, 20, true),
+      (20, 19, true),
+      (20, 21, false),
+      (14, 15, false),
+      (20 | can_reply, 20, true),
+      (20 | can_reply, 21, false),
+      (20 | can_reply, 21 | can_reply, false),
+      (20, 1 | can_reply, false),
+    ] {
+      var memo = Memo.new(16)
+      memo.record_loss(with_height(place, u8(lost)), 1)
+      expect memo.is_lost(with_height(place, u8(asked))) == is_settled
+    }
+  }
+}
+
+fn with_height(place: Int, height: u8) -> Essence {
+  var essence = numbered(1), capped = [u8(0); 16]
+  essence.entry.heights[place] = height
+  capped[place] = min(height & ~can_reply, 15)
+  essence.sketch = sketch_of(capped.load_le64(0))
+  essence
+}
+
 test "a full memo stays at its limit" {
   var memo = Memo.new(2048)
   for n in 1..10_000 {

@@ -77,6 +77,35 @@ test "the fullest hands don't overflow a lane" (mover: [u8; 8], waiter: [u8; 8],
     == (stoppers >= threats or min(stoppers, matching.total(planner) - 1) >= threats_but_lowest)
 }
 
+// A card that went uncounted would never be seen as a threat.
+test "each plan accounts for every card" (seed: u64) {
+  var rng = random.new(seed), plans = Plans.new()
+  invented = model.invent_with(edit rng, rng.between(6, 16), has_many_runs: rng.chance(0.1))
+  var splitter = Splitter.new(invented.rules(), 1024)
+  for _ in 0..5 {
+    hand = model.packed(invented.deal_exactly(edit rng, rng.between(8, 32), 1).mover)
+    place = splitter.find(splitter.bonds.mark(hand).bonded())
+    found = splitter.cache[place]
+    plans.draw_up(splitter.catalog, hand, found)
+    for plan in 0..plan_count {
+      way = found.way(plan % ways_kept)
+      outside_runs = hand - found.bonded + way.rest
+      overriding = List
+        .filled_by(16, rank => cards.count(outside_runs, rank))
+        .filter(copies => splitter.catalog.is_overriding_set[copies] == 1)
+      in_sets = plans.set_rows[..plans.set_row_count].sum(set => Int(set.copies[plan]))
+      expect Int(plans.single_count[plan])
+          + 2 * Int(plans.pairs.count[plan])
+          + in_sets
+          + overriding.sum()
+        == matching.total(outside_runs)
+      expect Int(plans.overrides[plan]) == Int(way.overrides) + overriding.size
+      expect plans.unlisted[plan] == way.unlisted
+        and plans.runs.map(runs => runs[plan]) == way.runs[..]
+    }
+  }
+}
+
 test "whoever is counted as sure of a win does win in the model" (seed: u64) {
   var rng = random.new(seed), known = Map<State, Bool>()
   invented = model.invent(edit rng)

@@ -35,6 +35,98 @@ test "no division of the bonded cards goes past the bounds" (seed: u64, has_tiny
   }
 }
 
+// The best that any way of playing out a hand can do at each of these.
+data Extremes { plays: Int, singles: Int, overrides: Int }
+
+// Takes each play, as its kind and its cards.
+fn extremes(
+  plays: [(model.Kind, Cards)],
+  hand: Cards,
+  edit known: Map<Cards, Extremes>,
+) -> Extremes {
+  if hand == 0 { return Extremes { plays: 0, singles: 0, overrides: 0 } }
+  if known.get(hand) is some(found) { return found }
+  var best = Extremes { plays: Int.max_value(), singles: Int.max_value(), overrides: 0 }
+  for (kind, played) in plays {
+    if cards.lowest(played) != cards.lowest(hand) or not cards.holds(hand, played) { continue }
+    rest = extremes(plays, hand - played, edit known)
+    is_set = kind.length == 1 and kind.named.is_empty()
+    best.plays = min(best.plays, rest.plays + 1)
+    best.singles = min(best.singles, rest.singles + Int(is_single(kind)))
+    best.overrides = max(best.overrides, rest.overrides + Int(kind.overrides and not is_set))
+  }
+
+  known[hand] = best
+  best
+}
+
+test "nor does any division of a large hand" (seed: u64, is_too_large_to_try: Bool) {
+  set_time_limit(120s)
+  var rng = random.new(seed), known = Map<Cards, Extremes>()
+  invented = model.invent_with(edit rng, rng.between(6, 14), has_many_runs: rng.chance(0.1))
+  var splitter = Splitter.new(invented.rules(), 1024)
+  size = if is_too_large_to_try { rng.between(29, 34) } else { rng.between(9, 28) }
+  hand = invented.deal_exactly(edit rng, size, 1).mover
+  plays = invented.combinations_in(hand)
+    .map(laid => (invented.kinds[laid.kind], model.packed(laid.ranks)))
+  bonded = splitter.bonds.mark(model.packed(hand)).bonded()
+  (summary, best) = (splitter.summary(bonded), extremes(plays, bonded, edit known))
+  expect Int(summary.total(:fewest_plays)) <= best.plays
+  expect summary.fewest_singles.all(fewest => Int(fewest) <= best.singles)
+  expect Int(summary.total(:most_overrides)) >= best.overrides
+}
+
+// Some cards, and how many ordinary runs and overrides they have to be played in. Ordinary named
+// cards aren't counted, and sets don't come into it.
+data Account { left: Cards, runs: Int, overrides: Int }
+
+fn can_settle(invented: Game, plays: [Laid], account: Account, edit tried: Set<Account>) -> Bool {
+  if account.left == 0 { return account.runs == 0 and account.overrides == 0 }
+  if min(account.runs, account.overrides) < 0 or tried.has(account) { return false }
+  tried.add(account)
+  for laid in plays {
+    (kind, played) = (invented.kinds[laid.kind], model.packed(laid.ranks))
+    is_set = kind.length == 1 and kind.named.is_empty()
+    if is_set or laid.ranks[0] != cards.lowest(account.left) { continue }
+    if not cards.holds(account.left, played) { continue }
+    rest = Account {
+      left: account.left - played,
+      runs: account.runs - Int(kind.length > 1 and not kind.overrides),
+      overrides: account.overrides - Int(kind.overrides),
+    }
+
+    if can_settle(invented, plays, rest, edit tried) { return true }
+  }
+
+  false
+}
+
+// A run that went uncounted would never be seen as a threat.
+test "each way that's kept can be played, and counts all of its runs" (seed: u64, is_large: Bool) {
+  var rng = random.new(seed)
+  invented = model.invent_with(edit rng, rng.between(6, 10), has_many_runs: rng.chance(0.5))
+  var splitter = Splitter.new(invented.rules(), 1024)
+  size = if is_large { rng.between(29, 36) } else { rng.between(8, 24) }
+  hand = invented.deal_exactly(edit rng, size, 1).mover
+  plays = invented.combinations_in(hand)
+  bonded = splitter.bonds.mark(model.packed(hand)).bonded()
+  place = splitter.find(bonded)
+  for index in 0..ways_kept {
+    way = splitter.cache[place].way(index)
+    var left = cards.without(bonded, way.rest), tried = Set<Account>()
+    for run in way.runs.filter(run => run != 0) {
+      laid = plays.first_where(
+        each => 16 * splitter.catalog.kinds[each.kind].slot + each.ranks[0] == run
+      ) else panic("a listed run isn't held")
+      expect run >= 16 and not invented.kinds[laid.kind].overrides
+      left = cards.without(left, model.packed(laid.ranks))
+    }
+
+    account = Account { left, runs: way.unlisted, overrides: way.overrides }
+    expect can_settle(invented, plays, account, edit tried)
+  }
+}
+
 fn splitter_for(combinations: Str) -> Splitter {
   ending = puzzle.parse("""
     ranks: a b c d e f g h i j k l m n o p
