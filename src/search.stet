@@ -83,8 +83,12 @@ spec fn are_marked(candidates: [Candidate], rules: Rules) -> Bool {
 
 data Verdict { goal: Size, mover_wins: Bool }
 
+pub spec fn Search.plays_by(self, rules: Rules) -> Bool { @splitter.catalog.rules == rules }
+
 // Each search of a team has its own number.
 pub fn Search.new(rules: Rules, number: Size) -> Search {
+  claim result.plays_by(rules)
+
   splitter = Splitter.new(rules, cached_splits)
   Search {
     number,
