@@ -87,6 +87,22 @@ test "a pass is only called necessary if there's a play and it loses" with scena
   })
 }
 
+// Ann's pairs can't be beaten, but if she lets Bob shed his pair, he goes out on her low singles.
+test "four high pairs don't make a losing lead win" with scenarios {
+  input = """
+    ranks: 3 4 5 6 7 8 9 10 J Q K A 2
+    allow single: set 1
+    allow pair: set 2
+    hand Ann: 3 5 5 7 8 8 Q Q K K A A
+    hand Bob: 7 7 7 A
+    """
+  with_deal("", () => {
+    expect not run_command("-", input: input).stdout.contains("\n  pair 5 5\n")
+    expect run_command("- '5 5'", input: input).stdout.starts_with("Bob wins.\n")
+    expect run_command("--proof - '5 5'", input: input).stdout.starts_with("Bob wins.\n")
+  })
+}
+
 test "--proof prints every position that the loser can face" with scenarios {
   stdout = """
     Ann wins.

@@ -54,6 +54,10 @@ test "a pair that follows a tie with a lower one can't also cover it" {
   expect not ann_is_sure("1 1 2 9 9", "5 5 6", on_table: "1 1")
 }
 
+test "a pair on the table is only followed once, however many pairs could follow it" {
+  expect not ann_is_sure("1 2 4 4 5 5 7 7 8 8", "8 9", on_table: "3 3")
+}
+
 test "an override stops a play, but not the rival's last" {
   expect ann_is_sure("1 2 3 3 3", "4 4 9") and not ann_is_sure("1 2 3 3 3", "9 9")
 }
