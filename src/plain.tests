@@ -41,6 +41,11 @@ pub fn Solved.mover_wins(edit self, position: Position) -> Bool {
   @search(position, Int.max_value()) catch _ { panic("there's no limit") }
 }
 
+// Returns none if that takes more than so many new positions.
+pub fn Solved.mover_wins_within(edit self, position: Position, positions: Int) -> Bool? {
+  @search(position, @known.size + positions) catch _ { return none }
+}
+
 // Returns some of the known positions, with whether the mover wins. Most known positions are near
 // the end, so half of these are the ones with the most cards.
 pub fn Solved.sample(self, edit rng: random.Rng, most: Size) -> List<(Position, Bool)> {

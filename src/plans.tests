@@ -1,4 +1,5 @@
 import random
+import ./brink { Brink, Contest }
 import ./game { Position }
 import ./matching { above_each_rank, below_each_rank }
 import ./model { State }
@@ -133,5 +134,23 @@ test "whoever is counted as sure of a win does win in a larger deal" (seed: u64,
     if not mover_wins {
       expect not is_sure_with(edit splitter, edit plans, moves, position)
     }
+  }
+}
+
+fn to_move(contest: Contest) -> Position {
+  Position { mover: contest.own, waiter: contest.rival, on_table: contest.on_table }
+}
+
+test "whoever is only just counted as sure of a win does win" (seed: u64) {
+  set_time_limit(120s)
+  var rng = random.new(seed), plans = Plans.new()
+  var deals = Brink.new(edit rng), splitter = Splitter.new(deals.solved.rules, 1024)
+  moves = batch.all_moves(splitter.catalog)
+  for _ in 0..100 {
+    contest = deals.closest_call(
+      edit rng,
+      each => is_sure_with(edit splitter, edit plans, moves, to_move(each)),
+    ) else continue
+    expect deals.solved.mover_wins_within(to_move(contest), 2000) != false
   }
 }

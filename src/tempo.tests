@@ -1,4 +1,6 @@
 import random
+import ./brink { Brink }
+import ./game { Position }
 import ./model { State }
 import ./plain { Deal }
 import ./puzzle
@@ -49,5 +51,19 @@ test "whoever is said to be sure of a win does win in a larger deal" (seed: u64,
   for (position, mover_wins) in solved.sample(edit rng, 3000) {
     margin = tempo.margin(position.waiter, position.on_table, tempo.opponent(position.mover))
     expect margin < 0 or not mover_wins
+  }
+}
+
+test "whoever is only just said to be sure of a win does win" (seed: u64) {
+  set_time_limit(120s)
+  var rng = random.new(seed), deals = Brink.new(edit rng)
+  tempo = Tempo.new(deals.solved.rules)
+  for _ in 0..100 {
+    contest = deals.closest_call(edit rng, each => {
+      tempo.margin(each.own, each.on_table, tempo.opponent(each.rival)) >= 0
+    }) else continue
+
+    faced = Position { mover: contest.rival, waiter: contest.own, on_table: contest.on_table }
+    expect deals.solved.mover_wins_within(faced, 2000) != true
   }
 }
