@@ -171,24 +171,25 @@ pub inline fn Plans.wins_against(self, catalog: Catalog, rivals: Batch) -> u64 {
 
   masks.bitmask_x64(lane => {
     plan = lane % plan_count
-    pair_follows = @pairs.top[plan] > played_pair[lane]
-    extra = @overrides[plan] +% follows[lane]
     stoppers = singles.stoppers[lane]
     threats = limits.owed[lane] +% others_beaten[lane]
 
+    // The play on the table is only followed once, however many plays could follow it.
+    pair_follows = @pairs.top[plan] > played_pair[lane]
+    extra = @overrides[plan] +% max(follows[lane], u8(pair_follows))
+    extra_but_lowest_pair =
+      @overrides[plan] +% max(follows[lane], u8(pair_follows & (@pairs.count[plan] > 1)))
+
     // What's kept for last is another combination, the lowest single or the lowest pair.
     other_last = (
-      stoppers +% extra +% u8(pair_follows),
+      stoppers +% extra,
       limits.owed[lane] +% others_beaten[lane].saturating_sub(1) +% singles.beaten[lane],
     )
     single_last = (
-      min(stoppers, @single_count[plan].saturating_sub(1)) +% extra +% u8(pair_follows),
+      min(stoppers, @single_count[plan].saturating_sub(1)) +% extra,
       threats +% singles.beaten_but_lowest[lane],
     )
-    pair_last = (
-      stoppers +% extra +% u8(pair_follows & (@pairs.count[plan] > 1)),
-      threats +% singles.beaten[lane],
-    )
+    pair_last = (stoppers +% extra_but_lowest_pair, threats +% singles.beaten[lane])
 
     (plays, singly) = (limits.plays[lane], limits.loose_cards[lane])
     is_enough(other_last, plays, pairs.beaten[lane])
