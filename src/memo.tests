@@ -165,3 +165,12 @@ test "growing forgets nothing" {
   memo.grow()
   expect essences.all(essence => memo.is_lost(essence))
 }
+
+// An empty slot has the tag 0, and so can a real position.
+test "growing leaves no loss behind for another trick to find" {
+  var memo = Memo.new(1 << 12)
+  lost = Essence { ..numbered(1), tag: 1 << 24 }
+  memo.record_loss(lost, 1)
+  memo.grow()
+  expect memo.is_lost(lost) and not memo.is_lost(Essence { ..lost, tag: 0 })
+}
