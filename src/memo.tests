@@ -174,3 +174,20 @@ test "growing leaves no loss behind for another trick to find" {
   memo.grow()
   expect memo.is_lost(lost) and not memo.is_lost(Essence { ..lost, tag: 0 })
 }
+
+// Tags are hashes, so drawn games never try the odd ones. These are 0, or have one bit set.
+test "the memo only recalls what follows from a loss that it was given" (seed: u64) {
+  var rng = random.new(seed), memo = Memo.new(1 << 12), given = List<Essence>()
+  for _ in 0..100 {
+    hands = with_height(rng.below(2), u8(rng.below(3)))
+    essence = Essence { ..hands, tag: u32.wrap(u64(1) << rng.between(20, 32)) }
+    if memo.is_lost(essence) {
+      expect given.any(loss => loss.tag == essence.tag and loss.entry.settles(essence.entry))
+    } else if rng.chance(0.3) {
+      memo.record_loss(essence, rng.between(1, 100))
+      given.push(essence)
+    }
+
+    if rng.chance(0.05) and memo.entries.size < memo.max_slots { memo.grow() }
+  }
+}
