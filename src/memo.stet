@@ -280,7 +280,10 @@ simd fn Memo.grow(edit self) {
       half = @bucket_of(bucket.tags[slot])
       @buckets[half].tags[slot] = bucket.tags[slot]
       @buckets[half].sketches[slot] = bucket.sketches[slot]
-      @entries[half * bucket_size + slot] = @entries[index * bucket_size + slot]
+
+      // An empty slot's tag of 0 can be matched, so its entry mustn't settle anything.
+      entry = replace(edit @entries[index * bucket_size + slot], no_essence.entry)
+      @entries[half * bucket_size + slot] = entry
     }
   }
 }
