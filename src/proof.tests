@@ -1,0 +1,22 @@
+import sim
+import tasks
+import ./puzzle
+import ./team { Setup }
+
+// Says whether a whole proof that the mover loses is written.
+fn is_written(rules: Rules, start: Position) -> Bool {
+  sim.allow_panics(1)
+  tasks.isolated(() => {
+    var solver = Solver.new(rules, Setup {})
+    write(edit solver, start, "Bob", "Ann", 4, _ => {})
+  }) catch _ {
+    return false
+  }
+
+  true
+}
+
+test "a proof isn't finished if its loser goes out" {
+  ending = puzzle.parse("ranks: 3 4\nallow single: set 1\nhand Ann: 4\nhand Bob: 3")
+  expect not is_written(ending.rules, ending.start)
+}
