@@ -301,7 +301,9 @@ pub inline fn Catalog.replies(self, hand: Cards, kind: Kind, rank: Rank) -> Rank
 // Replaces `moves` with the position's moves, in the rules' order.
 pub inline fn Catalog.list_moves(self, position: Position, edit moves: List<Move>) {
   claim if @rules.could_lie(position.on_table) {
-    every move: Move { moves.has(move) == position.allows(@rules, move) }
+    every move: Move {
+      moves.has(move) == (not position.is_over() and position.allows(@rules, move))
+    }
   }
 
   moves.clear()

@@ -1,5 +1,7 @@
+import random
 import sim
 import tasks
+import ./model { State }
 import ./puzzle
 import ./team { Setup }
 
@@ -19,4 +21,12 @@ fn is_written(rules: Rules, start: Position) -> Bool {
 test "a proof isn't finished if its loser goes out" {
   ending = puzzle.parse("ranks: 3 4\nallow single: set 1\nhand Ann: 4\nhand Bob: 3")
   expect not is_written(ending.rules, ending.start)
+}
+
+// Whatever a faulty search may say, a false win can't get a proof.
+test "a proof is finished just if its loser does lose" (seed: u64) {
+  var rng = random.new(seed), known = Map<State, Bool>()
+  invented = model.invent(edit rng)
+  start = invented.deal(edit rng, 6)
+  expect is_written(invented.rules(), start.position()) != invented.mover_wins(start, edit known)
 }
