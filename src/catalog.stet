@@ -307,6 +307,7 @@ pub inline fn Catalog.list_moves(self, position: Position, edit moves: List<Move
   }
 
   moves.clear()
+  if position.is_over() { return }
   if position.on_table is some(last) {
     @add_answers(position.mover, last, edit moves)
     moves.push(:pass)

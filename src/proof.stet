@@ -32,7 +32,8 @@ type Page {
   sheet: Sheet = Sheet.new(),
 }
 
-// The loser is to move in `first`.
+// The loser is to move in `first`. If they could go out after all, no answer is found, and this
+// panics.
 pub fn write<E>(
   edit solver: Solver,
   first: Position,
