@@ -19,6 +19,8 @@ pub fn Chooser.new(rules: Rules) -> Chooser {
 // Returns the first of the position's moves that goes out, or else the first that's sure to win
 // without a search, if there is one. The mover has to have a win.
 pub inline fn Chooser.plain_win(self, position: Position, moves: [Move]) -> Move? {
+  claim if result is some(move) { moves.has(move) }
+
   if moves.size == 1 { return moves[0] }
   for move in moves {
     if move is :play(play) and @rules.cards_of(play) == position.mover { return move }
@@ -40,6 +42,8 @@ pub fn Chooser.searched_win(
   moves: [Move],
   wins: fn(Move) -> Bool,
 ) -> Move {
+  claim moves.has(result)
+
   opponent = @tempo.opponent(position.waiter)
   var untried = moves.map(move => (move, @promise(position, move, opponent)))
   loop {
@@ -51,6 +55,8 @@ pub fn Chooser.searched_win(
 
 // Returns the move that comes closest to winning, or none if the game is over.
 pub fn Chooser.best_try(self, position: Position) -> Move? {
+  claim if result is some(move) { position.allows(@rules, move) }
+
   opponent = @tempo.opponent(position.waiter)
   position.moves(@rules).max_by(move => @promise(position, move, opponent))
 }

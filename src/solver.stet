@@ -5,6 +5,7 @@ import ./rules { Rules }
 import ./team { Setup, Team }
 
 pub type Solver { pub readonly rules: Rules, pub readonly chooser: Chooser, team: Team }
+  claim @chooser.rules == @rules
 
 pub fn Solver.new(rules: Rules, setup: Setup) -> Solver {
   Solver { rules, chooser: Chooser.new(rules), team: Team.new(rules, setup) }
@@ -14,6 +15,8 @@ pub fn Solver.mover_wins(edit self, position: Position) -> Bool { @team.mover_wi
 
 // Returns a move that wins, and one that goes out if there is one. The mover has to have a win.
 pub fn Solver.winning_move(edit self, position: Position) -> Move {
+  claim not position.is_over() and position.allows(@rules, result)
+
   moves = position.moves(@rules)
   edit team = @team
   @chooser.plain_win(position, moves) else @chooser.searched_win(
@@ -24,6 +27,8 @@ pub fn Solver.winning_move(edit self, position: Position) -> Move {
 }
 
 pub fn Solver.winning_moves(edit self, position: Position) -> List<Move> {
+  claim every move in result { position.allows(@rules, move) }
+
   moves = position.moves(@rules)
   is_beaten = @team.movers_win(moves.map(move => position.after(@rules, move)))
   var winning = List<Move>()

@@ -9,6 +9,10 @@ pub data Exchange { reply: Move, answer: Move, next: Position }
 pub fn exchange(edit solver: Solver, position: Position, reply: Move) -> Exchange {
   claim result.reply == reply
 
+  // The answer is legal after the reply, and the loser then faces what it leaves.
+  claim position.after(solver.rules, reply).allows(solver.rules, result.answer)
+  claim result.next == position.after(solver.rules, reply).after(solver.rules, result.answer)
+
   replied = position.after(solver.rules, reply)
   move = solver.winning_move(replied)
   Exchange { reply, answer: move, next: replied.after(solver.rules, move) }
