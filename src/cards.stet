@@ -94,7 +94,12 @@ pub inline fn without(hand: Cards, played: Cards) -> Cards {
 
 // Returns none if the rank's count is full.
 pub fn with_one_more(hand: Cards, rank: Rank) -> Cards? {
-  claim if is_packed(hand) and result is some(larger) { is_packed(larger) } by bits
+  claim (result is none) == (count(hand, rank) == max_copies)
+  claim if is_packed(hand) and result is some(larger) {
+    is_packed(larger) and every other in 0..16 {
+      count(larger, other) == count(hand, other) + Int(other == rank)
+    }
+  } by bits
 
   if count(hand, rank) == max_copies { none } else { hand + one_card(rank) }
 }

@@ -80,10 +80,18 @@ pub fn Puzzle.make_move(edit self, text: Str) {
   // A move is made only if it's legal, and the other player is then to move.
   claim if succeeds {
     notation.read_move(old @rules, text) returns move
+      and not (old @start).is_over()
       and (old @start).allows(old @rules, move)
       and @start == (old @start).after(old @rules, move)
       and @players[0] == old @players[1]
       and @players[1] == old @players[0]
+  }
+
+  // A legal move that can be read is never refused.
+  claim if notation.read_move(old @rules, text) returns move
+      and not (old @start).is_over()
+      and (old @start).allows(old @rules, move) {
+    succeeds
   }
 
   move = notation.read_move(@rules, text)
