@@ -45,7 +45,7 @@ pub fn Team.movers_win(edit self, positions: [Position]) -> List<Bool> {
 
   for edit seat in @seats { seat.search.stop() }
   @board.wipe()
-  @board.goals.map(goal => goal.mover_wins == true)
+  @board.goals.map(goal => goal.mover_wins else panic("the rounds ended with a goal unsolved"))
 }
 
 fn Team.play_round(edit self, budget: Int) {
