@@ -2,6 +2,7 @@
 // where it has nothing to spare, and random deals are seldom that close.
 import random
 import ./cards { Cards }
+import ./matching
 import ./model { Game, Kind, Laid, State }
 import ./plain { Solved }
 import ./rules { Play }
@@ -46,29 +47,56 @@ fn with_play(edit rng: random.Rng, hand: Cards, kind: [Laid]) -> Cards {
 }
 
 // One hand has several plays of the kind that's on the table, and the other is small.
-fn Brink.deal(self, edit rng: random.Rng) -> Contest {
-  kind = @some_kind(edit rng)
-  rank_count = @solved.invented.rank_count
-  var own = with_play(edit rng, 0, kind), rival = cards.one_card(rng.below(rank_count))
+fn Brink.deal(self, edit rng: random.Rng, kind: [Laid]) -> Contest {
+  var own = with_play(edit rng, 0, kind)
   for _ in 0..rng.below(6) { own = with_play(edit rng, own, kind) }
-  if rng.chance(0.3) { own = with_play(edit rng, own, @some_kind(edit rng)) }
-  for _ in 0..rng.below(3) { rival = with_cards(rival, [rng.below(rank_count)]) }
-  if rng.chance(0.4) { rival = with_play(edit rng, rival, @some_kind(edit rng)) }
   last = kind[rng.below(1 + rng.below(kind.size))]
-  Contest { own, rival, on_table: if rng.chance(0.85) { last.play() } else { none } }
+  Contest {
+    own,
+    rival: cards.one_card(rng.below(@solved.invented.rank_count)),
+    on_table: if rng.chance(0.85) { last.play() } else { none },
+  }
 }
 
-// Deals a win that's counted as sure, and burdens the winner with low cards for as long as it
-// still is. Returns none if the deal wasn't sure to begin with.
-pub fn Brink.closest_call(self, edit rng: random.Rng, is_sure: fn(Contest) -> Bool) -> Contest? {
-  var contest = @deal(edit rng)
-  if not is_sure(contest) { return none }
-  for _ in 0..5 {
-    copies = if rng.chance(0.8) { 1 } else { 2 }
-    low = List.filled(copies, rng.below(1 + cards.highest(contest.rival)))
-    harder = Contest { ..contest, own: with_cards(contest.own, low) }
-    if is_sure(harder) { contest = harder }
+// Adds a card or a play to the hand, or takes a card away.
+fn Brink.changed(self, edit rng: random.Rng, hand: Cards, kind: [Laid]) -> Cards {
+  rank = rng.below(@solved.invented.rank_count)
+  match rng.below(8) {
+    0 | 1 => with_play(edit rng, hand, kind)
+    2 => with_play(edit rng, hand, @some_kind(edit rng))
+    3 | 4 | 5 => with_cards(hand, [rank])
+    else => {
+      card = cards.one_card(rank)
+      if hand != card and cards.holds(hand, card) { hand - card } else { hand }
+    }
+  }
+}
+
+// Changes a deal a little at a time. Returns each counted win that's one change from not being one.
+pub fn Brink.close_calls(
+  self,
+  edit rng: random.Rng,
+  is_sure: fn(Contest) -> Bool,
+) -> List<Contest> {
+  kind = @some_kind(edit rng)
+  var contest = @deal(edit rng, kind), calls = List<Contest>()
+  var was_sure = is_sure(contest)
+  for _ in 0..30 {
+    var next = contest
+    if rng.chance(0.5) {
+      next.own = @changed(edit rng, next.own, kind)
+    } else {
+      next.rival = @changed(edit rng, next.rival, kind)
+    }
+
+    if matching.total(next.own) + matching.total(next.rival) > 24 { continue }
+    is_still_sure = is_sure(next)
+    if is_still_sure != was_sure {
+      _ = calls.push_unique(if was_sure { contest } else { next })
+    }
+
+    if is_still_sure or not was_sure { (contest, was_sure) = (next, is_still_sure) }
   }
 
-  contest
+  calls
 }

@@ -59,6 +59,23 @@ test "a pair on the table is only followed once, however many pairs could follow
   expect not ann_is_sure("1 2 4 4 5 5 7 7 8 8", "8 9", on_table: "3 3")
 }
 
+test "each of three low pairs that can be beaten is a threat" {
+  expect not ann_is_sure("1 1 3 3 5 5 9", "2 4 6 6 8 8 9")
+}
+
+test "a run that a plan has no room to list is still a threat" {
+  ending = puzzle.parse("""
+    ranks: 0 1 2 3 4
+    allow single: set 1
+    allow straight: run 2-4
+    override bomb: set 4
+    hand Ann: 0 0 1 1 1 1 1 1 3 3 4 4
+    hand Bob: 0 1 1 1 1 2 2 2 3 3 3 4 4
+    table: 2 3
+    """)
+  expect not is_sure(ending.rules, ending.start)
+}
+
 test "an override stops a play, but not the rival's last" {
   expect ann_is_sure("1 2 3 3 3", "4 4 9") and not ann_is_sure("1 2 3 3 3", "9 9")
 }
@@ -146,11 +163,13 @@ test "whoever is only just counted as sure of a win does win" (seed: u64) {
   var rng = random.new(seed), plans = Plans.new()
   var deals = Brink.new(edit rng), splitter = Splitter.new(deals.solved.rules, 1024)
   moves = batch.all_moves(splitter.catalog)
-  for _ in 0..100 {
-    contest = deals.closest_call(
+  for _ in 0..200 {
+    calls = deals.close_calls(
       edit rng,
       each => is_sure_with(edit splitter, edit plans, moves, to_move(each)),
-    ) else continue
-    expect deals.solved.mover_wins_within(to_move(contest), 2000) != false
+    )
+    for contest in calls {
+      expect deals.solved.mover_wins_within(to_move(contest), 2000) != false
+    }
   }
 }

@@ -58,12 +58,14 @@ test "whoever is only just said to be sure of a win does win" (seed: u64) {
   set_time_limit(120s)
   var rng = random.new(seed), deals = Brink.new(edit rng)
   tempo = Tempo.new(deals.solved.rules)
-  for _ in 0..100 {
-    contest = deals.closest_call(edit rng, each => {
-      tempo.margin(each.own, each.on_table, tempo.opponent(each.rival)) >= 0
-    }) else continue
-
-    faced = Position { mover: contest.rival, waiter: contest.own, on_table: contest.on_table }
-    expect deals.solved.mover_wins_within(faced, 2000) != true
+  for _ in 0..50 {
+    calls = deals.close_calls(
+      edit rng,
+      each => tempo.margin(each.own, each.on_table, tempo.opponent(each.rival)) >= 0,
+    )
+    for contest in calls {
+      faced = Position { mover: contest.rival, waiter: contest.own, on_table: contest.on_table }
+      expect deals.solved.mover_wins_within(faced, 2000) != true
+    }
   }
 }
