@@ -3,6 +3,10 @@
 ## Open questions about the spec
 - **How large is a "full ending"?** It's taken to be up to about 20 cards a hand, as in the
   columnist's batch. Larger hands are accepted, but the time grows steeply.
+- **Does "in moments" cover every game, and lopsided deals?** It's met for games like the three in
+  that batch. With other rules, 20 cards a hand can take over 20 s, and 40 cards against a few can
+  take minutes. The search then runs on with no limit and no message. It could be tuned for such
+  games, or could give up after a time.
 - **What do "the rules" say about a pass?** It's taken that a player may pass whenever there's a
   play to beat, even with one that would beat it, and that the other player then leads anything.
   A puzzle can't choose another rule.
@@ -16,7 +20,8 @@
 2. Every play beats the one before it, and no legal play is overlooked.
 3. A pass clears the table and gives the other player the lead. The leader can't pass.
 4. Removing rank gaps never creates or destroys a run.
-5. The player who is said to win does win, and has an answer to every reply.
+5. The player who is said to win does win, and has an answer to every reply. Nobody moves once a hand
+   is empty.
 6. The winning plays that are listed are all of them, including a pass.
 
 ## Other rules
