@@ -1,19 +1,7 @@
 # Notes
 
 ## Open questions about the spec
-- **How large is a "full ending"?** It's taken to be up to about 20 cards a hand, as in the
-  columnist's batch. Larger hands are accepted, but the time grows steeply.
-- **Does "in moments" cover every game, and lopsided deals?** It's met for games like the three in
-  that batch. With other rules, 20 cards a hand can take over 20 s, and 40 cards against a few can
-  take minutes. The search then runs on with no limit and no message. It could be tuned for such
-  games, or could give up after a time.
-- **What do "the rules" say about a pass?** It's taken that a player may pass whenever there's a
-  play to beat, even with one that would beat it, and that the other player then leads anything.
-  A puzzle can't choose another rule.
-- **Can a game have no single cards?** Both players could then be stuck, and the spec has no draws,
-  so such rules are refused.
-- **Are there suits, wild cards or kickers,** as in a full house? The spec names only ranks, sets,
-  runs and overriding combinations, so there aren't.
+None.
 
 ## Rules that must always hold
 1. Every play uses cards that its player really holds.
@@ -23,8 +11,17 @@
 5. The player who is said to win does win, and has an answer to every reply. Nobody moves once a hand
    is empty.
 6. The winning plays that are listed are all of them, including a pass.
+7. Every length is exact: the winner can go out in that many turns against every defense, and can't
+   force it in fewer. A length is never guessed, however long it takes to find.
+8. `--best` names the same winner and winning plays as the usual report. If the mover wins, it lists
+   each legal move once, as winning or as failing.
+9. The best play is legal, and its winner takes exactly the announced number of turns.
 
 ## Other rules
+- A full ending has up to 20 cards a hand. "In moments" is promised for the usual report, in games
+  like the three in README.md's speed table. With 12 cards a hand in those games, `--best` takes a few
+  seconds at most. Other deals may take longer, and there's no time limit.
+- There are no suits, wild cards or kickers, and a puzzle can't change the rule for passing.
 - Cards that make two combinations count as whichever their player names. A move or a `table:` line
   that could be either is refused without the name.
 - Two allowed combinations can't share a size and form, and nor can two overrides. An allowed one and
@@ -33,8 +30,13 @@
   a player's can't contain `:`.
 - An override can be led.
 - There's no deck, so the hands and the table aren't checked against one. A hand can't start empty.
-- Only one winning play is followed up: one that goes out if there is one, and otherwise the first
-  in a fixed order of preference. It isn't always the quickest win, and the loser's moves in the sample line
-  aren't always the longest defense.
+- Only one winning play is followed up: one that goes out if there is one. Otherwise, without
+  `--best`, it's the first in a fixed order of preference. That isn't always the quickest win, and the
+  loser's moves in the sample line aren't always the longest defense.
+- With `--best`, the winner always makes the quickest move and the loser the most stubborn, and a tie
+  goes to the first in order. A length counts the winner's turns, passes included, from the position
+  that the command line's moves leave.
+- `(only)` marks a winning move whose player has other moves, which all lose, unless it's `(out)` or
+  `(necessary)`. It's never printed without `--best`, or with `--proof`.
 - The output is the same on every run, however many cores there are.
 - If the moves on the command line end the game, only the winner is printed.
