@@ -79,6 +79,26 @@ pub fn Game.mover_wins(self, state: State, edit known: Map<State, Bool>) -> Bool
   wins
 }
 
+// Who wins, and how many turns they take from here, passes included.
+pub data Outcome { mover_wins: Bool, turns: Int }
+
+// The winner makes the win as short as possible, and the loser as long. This tries every move.
+pub fn Game.outcome(self, state: State, edit known: Map<State, Outcome>) -> Outcome {
+  if state.waiter.is_empty() { return Outcome { mover_wins: false, turns: 0 } }
+  if known.get(state) is some(found) { return found }
+  nexts = @next_states(state).map(next => @outcome(next, edit known))
+  found = match nexts.filter(next => not next.mover_wins).map(next => next.turns).min() {
+    some(fewest) => Outcome { mover_wins: true, turns: 1 + fewest }
+    none => {
+      most = nexts.map(next => next.turns).max() else panic("the mover is stuck")
+      Outcome { mover_wins: false, turns: most }
+    }
+  }
+
+  known[state] = found
+  found
+}
+
 // Invents a game. Most have few ranks, so that small hands make many combinations.
 pub fn invent(edit rng: random.Rng) -> Game {
   rank_count = if rng.chance(0.2) { 16 } else { rng.between(3, 9) }

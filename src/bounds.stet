@@ -1,0 +1,57 @@
+// Remembers what's been found out about lengths. Each position has one slot, which it takes from
+// whichever had it before.
+import ./batch
+import ./game { Position }
+import ./memo
+
+// The mover of `faced` can hold out if the waiter has `too_few` more turns, but not if they have
+// `enough`.
+data Entry { faced: Position, too_few: i16 = -1, enough: i16? = none }
+
+const initial_slots = 1 << 8
+const unused = Entry { faced: Position { mover: 0, waiter: 0 } }
+
+pub type Bounds { entries: List<Entry>, added: Int = 0, max_slots: Size }
+
+pub fn Bounds.new(max_slots: Size) -> Bounds {
+  require max_slots > 0
+
+  Bounds { entries: List.filled(min(initial_slots, max_slots), unused), max_slots }
+}
+
+inline fn slot_of(faced: Position, slots: Size) -> Int {
+  last_move = u64(batch.move_id(faced.on_table))
+  Int(memo.mix(memo.mix(faced.mover ^ (last_move <<% 40)) ^ faced.waiter).mul_high(u64(slots)))
+}
+
+pub inline fn Bounds.prefetch(self, faced: Position) {
+  @entries.prefetch(slot_of(faced, @entries.size))
+}
+
+// Says whether the mover loses within that many turns of the waiter's, if that's known.
+pub inline fn Bounds.recall(self, faced: Position, turns: Int) -> Bool? {
+  entry = @entries[slot_of(faced, @entries.size)]
+  if entry.faced != faced { return none }
+  if turns <= entry.too_few { return false }
+  if entry.enough is some(enough) and turns >= enough { true } else { none }
+}
+
+pub fn Bounds.record(edit self, faced: Position, turns: Int, is_enough: Bool) {
+  if 2 * @added > @entries.size and 2 * @entries.size <= @max_slots { @grow() }
+  edit entry = @entries[slot_of(faced, @entries.size)]
+  if entry.faced != faced {
+    entry = Entry { faced }
+    @added += 1
+  }
+
+  if is_enough { entry.enough = i16(turns) } else { entry.too_few = i16(turns) }
+}
+
+fn Bounds.grow(edit self) {
+  var larger = List.filled(2 * @entries.size, unused)
+  for entry in @entries {
+    if entry != unused { larger[slot_of(entry.faced, larger.size)] = entry }
+  }
+
+  @entries = larger
+}
