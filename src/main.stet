@@ -1,4 +1,4 @@
-// empty-hand [--proof] PUZZLE [MOVE...]
+// empty-hand [--best] [--proof] PUZZLE [MOVE...]
 //
 // Solves an open-hand ending of a climbing card game, and prints how it's won.
 import cli
@@ -14,6 +14,7 @@ import ./team { Setup }
 data Options {
   file: cli.FileOrDash,  // the rules and the two hands, or - for standard input
   moves: List<Text>,     // moves to make before solving, such as "9 9" or pass
+  best: Bool,            // print the quickest win against the longest defense
   proof: Bool,           // print the answer to every reply, all the way to the end
 }
 
@@ -32,11 +33,11 @@ fn read_puzzle(options: Options) -> puzzle.Puzzle {
   ending
 }
 
-fn print_solution(edit solution: Report, is_proof: Bool) {
-  if is_proof {
+fn print_solution(edit solution: Report, options: Options) {
+  if options.proof {
     solution.write_proof(bytes => print_now(bytes))
   } else {
-    print_now(solution.summary())
+    print_now(if options.best { solution.best_summary() } else { solution.summary() })
   }
 }
 
@@ -49,7 +50,7 @@ fn main() -> u8 {
   }
 
   var solution = Report.new(ending, Setup { searches: cores.count() })
-  print_solution(edit solution, options.proof) catch e {
+  print_solution(edit solution, options) catch e {
     return io.report(101, "empty-hand: the output is incomplete: {e}")
   }
 

@@ -129,6 +129,191 @@ test "moves on the command line are made first" with scenarios {
   })
 }
 
+test "--best gives each move a length, answers each try, and shows the best play" with scenarios {
+  stdout = """
+    Ann wins in 9.
+
+    Winning plays:
+      single 8 (only), in 9
+
+    Tries that fail:
+      single 4 -> single 5, in 6
+      single 5 -> single Q, in 6
+      single 6 -> single Q, in 6
+      single 9 -> single Q, in 8
+      single 2 -> pass, in 6
+      pair 9 9 -> pass, in 8
+      straight 4 5 6 -> straight 8 9 10 (only), in 6
+
+    Answers to Bob, after single 8:
+      single 9 -> single 2, in 4
+      single 10 -> single 2, in 4
+      single Q -> pass (necessary), in 8
+      single A -> pass (necessary), in 8
+      pass -> single 9, in 4
+
+    Best play:
+      Ann: single 8 (only)
+      Bob: single Q
+      Ann: pass (necessary)
+      Bob: single A
+      Ann: single 2 (only)
+      Bob: pass
+      Ann: single 9 (only)
+      Bob: single 10
+      Ann: pass
+      Bob: single 9
+      Ann: pass
+      Bob: single 5
+      Ann: single 9 (only)
+      Bob: pass
+      Ann: single 9
+      Bob: pass
+      Ann: straight 4 5 6 (out)
+
+    """
+  with_deal(patience, () => { expect run_command("--best in") == CommandResult { stdout } })
+}
+
+test "--best lists the quickest wins first" with scenarios {
+  stdout = """
+    Ann wins in 2.
+
+    Winning plays:
+      straight 5 6 7 8, in 2
+      single 8, in 4
+      straight 5 6 7, in 4
+      straight 6 7 8, in 4
+
+    Tries that fail:
+      single 5 -> single 8 (only), in 3
+      single 6 -> single 8, in 3
+      single 7 -> single 8, in 3
+      single Q -> single 2 (only), in 3
+
+    Answers to Bob, after straight 5 6 7 8:
+      pass -> single Q (out), in 1
+
+    Best play:
+      Ann: straight 5 6 7 8
+      Bob: pass
+      Ann: single Q (out)
+
+    """
+  with_deal("hand Ann: 5 6 7 8 Q\nhand Bob: 3 8 2", () => {
+    expect run_command("--best in") == CommandResult { stdout }
+  })
+}
+
+test "of equally quick or stubborn moves, --best takes the first" with scenarios {
+  stdout = """
+    Ann wins in 3.
+
+    Winning plays:
+      single J, in 3
+      straight 3 4 5, in 3
+      single 8, in 4
+
+    Tries that fail:
+      single 3 -> single 5, in 4
+      single 4 -> single 5, in 4
+      single 5 -> single 10, in 4
+
+    Answers to Bob, after single J:
+      pass -> straight 3 4 5 (only), in 2
+
+    Best play:
+      Ann: single J
+      Bob: pass
+      Ann: straight 3 4 5 (only)
+      Bob: pass
+      Ann: single 8 (out)
+
+    """
+  input = "{house_rules}hand Ann: 3 4 5 8 J\nhand Bob: 5 10 J"
+  with_deal("", () => {
+    expect run_command("--best -", input: input) == CommandResult { stdout }
+  })
+}
+
+test "--best counts a pass on the table's play as a turn, and may have no tries to list"
+    with scenarios {
+  stdout = """
+    Ann wins in 2.
+
+    Winning plays:
+      bomb 7 7 7 7, in 2
+      pass, in 3
+
+    Answers to Bob, after bomb 7 7 7 7:
+      pass -> single 4 (out), in 1
+
+    Best play:
+      Ann: bomb 7 7 7 7
+      Bob: pass
+      Ann: single 4 (out)
+
+    """
+  with_deal("hand Ann: 4 7 7 7 7\nhand Bob: 5 K K\ntable: pair 9 9", () => {
+    expect run_command("--best in") == CommandResult { stdout }
+  })
+}
+
+test "--best shows no answers and no line if the mover can go out" with scenarios {
+  stdout = """
+    Ann wins in 1.
+
+    Winning plays:
+      pair 6 6 (out), in 1
+
+    Tries that fail:
+      single 6 -> single K (only), in 2
+
+    """
+  with_deal("hand Ann: 6 6\nhand Bob: 3 K", () => {
+    expect run_command("--best in") == CommandResult { stdout }
+  })
+}
+
+test "--best counts from the position that the moves leave, in which the mover may lose"
+    with scenarios {
+  stdout = """
+    Bob wins in 3.
+
+    Answers to Ann:
+      single 8 -> single J, in 2
+      single J -> pass, in 3
+      pass -> single J, in 2
+
+    Best play:
+      Ann: single J
+      Bob: pass
+      Ann: single 4
+      Bob: single 10
+      Ann: pass
+      Bob: single J (out)
+
+    """
+  with_deal("hand Ann: 3 4 5 8 J\nhand Bob: 5 10 J", () => {
+    expect run_command("--best in 'single 3' 'single 5'") == CommandResult { stdout }
+  })
+}
+
+test "--best prints only the winner if the moves end the game" with scenarios {
+  stdout = "Ann wins.\n"
+  with_deal("hand Ann: 6 6\nhand Bob: 3 K", () => {
+    expect run_command("--best in 'pair 6 6'") == CommandResult { stdout }
+  })
+}
+
+test "--best refuses the same mistakes" with scenarios {
+  with_deal(patience, () => {
+    arguments = each("in pass", "in 8 5", "x")
+    expect run_command("--best {arguments}") == run_command(arguments)
+    expect run_command(arguments).exit_code == 2
+  })
+}
+
 test "a move that breaks the rules is refused" with scenarios {
   with_deal("hand Ann: 5 9\nhand Bob: 5 K K", () => {
     expect run_command("in 5 pass 9") == CommandResult { stdout: "Ann wins.\n" }

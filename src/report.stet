@@ -1,4 +1,5 @@
 // The solution of a puzzle, as it's printed.
+import ./best { Try }
 import ./game { Move, Position }
 import ./notation { move_text }
 import ./proof
@@ -48,6 +49,34 @@ pub fn Report.summary(edit self) -> Text {
   "{text}\nOne way to the end:\n{line}{@line_from(faced)}"
 }
 
+// The same with lengths, the tries that fail, and the best play on both sides.
+pub fn Report.best_summary(edit self) -> Text {
+  analysis = best.analyze(edit @solver, @start)
+  @name_winner(not analysis.wins.is_empty())
+  opening = analysis.wins.first() else {
+    if @start.is_over() { return "{@winner} wins.\n" }
+    return "{@winner} wins in {@solver.turns_to_lose(@start)}.\n"
+      + "\nAnswers to {@loser}:\n{@tries_text(@start, analysis.tries)}"
+      + "\nBest play:\n{@best_line_from(@start)}"
+  }
+
+  var text = "{@winner} wins in {opening.turns}.\n\nWinning plays:\n"
+  for win in analysis.wins {
+    text.add("  {@marked_text(@start, win.move)}, in {win.turns}\n")
+  }
+
+  if not analysis.tries.is_empty() {
+    text.add("\nTries that fail:\n{@tries_text(@start, analysis.tries)}")
+  }
+
+  faced = @start.after(@solver.rules, opening.move)
+  if faced.is_over() { return text }
+
+  text.add("\nAnswers to {@loser}, after {move_text(@solver.rules, opening.move)}:\n")
+  text.add(@tries_text(faced, best.analyze(edit @solver, faced).tries))
+  "{text}\nBest play:\n  {@winner}: {@marked_text(@start, opening.move)}\n{@best_line_from(faced)}"
+}
+
 // Writes the whole strategy.
 pub fn Report.write_proof<E>(edit self, add: fn([u8]) fails E, spots_per_page: Size = 128) {
   mover_wins = @solver.mover_wins(@start)
@@ -75,6 +104,35 @@ fn Report.line_from(edit self, lost: Position) -> Text {
   }
 
   text
+}
+
+fn Report.best_line_from(edit self, lost: Position) -> Text {
+  var text = "", faced = lost
+  for step in best.line_from(edit @solver, lost) {
+    replied = faced.after(@solver.rules, step.move)
+    text.add("  {@loser}: {move_text(@solver.rules, step.move)}\n")
+    text.add("  {@winner}: {@marked_text(replied, step.answer.move)}\n")
+    faced = replied.after(@solver.rules, step.answer.move)
+  }
+
+  text
+}
+
+fn Report.tries_text(edit self, position: Position, tries: [Try]) -> Text {
+  var text = ""
+  for each in tries {
+    answer = @marked_text(position.after(@solver.rules, each.move), each.answer.move)
+    text.add("  {move_text(@solver.rules, each.move)} -> {answer}, in {each.answer.turns}\n")
+  }
+
+  text
+}
+
+// A pass that's the only win is already marked as necessary.
+fn Report.marked_text(edit self, position: Position, move: Move) -> Text {
+  text = @winning_text(position, move)
+  if move is :pass or position.after(@solver.rules, move).is_over() { return text }
+  if strategy.is_only_win(edit @solver, position, move) { "{text} (only)" } else { text }
 }
 
 fn Report.exchange_text(edit self, faced: Position, exchange: Exchange) -> Text {

@@ -1,6 +1,6 @@
 // These tests read what's printed, as a columnist would, and follow it in the model.
 import random
-import ./model { Game, State }
+import ./model { Game, Outcome, State }
 import ./plain { Solved }
 
 fn report_for(invented: Game, start: State) -> Report {
@@ -184,4 +184,107 @@ test "so does the report on a larger deal" (seed: u64) {
   var rng = random.new(seed)
   invented = model.invent(edit rng)
   check_summary(invented, invented.deal_exactly(edit rng, rng.between(8, 12), rng.between(8, 12)))
+}
+
+// Writes the report for --best from the ticket's words, with the model's lengths.
+type Columnist { invented: Game, known: Map<State, Outcome> = Map() }
+
+fn Columnist.outcome(edit self, state: State) -> Outcome { @invented.outcome(state, edit @known) }
+
+// Returns the state after each winning move, quickest first and then in order.
+fn Columnist.wins(edit self, state: State) -> List<State> {
+  winning = @invented.next_states(state).filter(next => not @outcome(next).mover_wins)
+  winning.sorted_by(next => @outcome(next).turns)
+}
+
+fn Columnist.marked(edit self, state: State, next: State) -> Text {
+  move = spelled(@invented, next)
+  if next.waiter.is_empty() { return "{move} (out)" }
+  if @invented.next_states(state).size == 1 or @wins(state) != [next] { return move }
+  if next.last is none { "pass (necessary)" } else { "{move} (only)" }
+}
+
+fn Columnist.win_text(edit self, state: State, next: State) -> Text {
+  "{@marked(state, next)}, in {1 + @outcome(next).turns}\n"
+}
+
+fn Columnist.failures(edit self, state: State) -> Text {
+  losing = @invented.next_states(state).filter(next => @outcome(next).mover_wins)
+  losing.map(next => "  {spelled(@invented, next)} -> {@win_text(next, @wins(next)[0])}").join("")
+}
+
+fn Columnist.best_play(edit self, state: State, mover: Str, waiter: Str) -> Text {
+  if state.waiter.is_empty() { return "" }
+  if @wins(state).first() is some(next) {
+    return "  {mover}: {@marked(state, next)}\n{@best_play(next, waiter, mover)}"
+  }
+
+  stubborn = @invented.next_states(state).sorted_by(next => -@outcome(next).turns)[0]
+  "  {mover}: {spelled(@invented, stubborn)}\n{@best_play(stubborn, waiter, mover)}"
+}
+
+fn Columnist.column(edit self, start: State) -> Text {
+  Outcome { mover_wins, turns } = @outcome(start)
+  var parts: List<Text> = ["{if mover_wins { "Ann" } else { "Bob" }} wins in {turns}.\n"]
+  if mover_wins {
+    wins = @wins(start)
+    parts.push("Winning plays:\n{wins.map(next => "  {@win_text(start, next)}").join("")}")
+    if @failures(start) != "" { parts.push("Tries that fail:\n{@failures(start)}") }
+    if turns == 1 { return parts.join("\n") }
+    parts.push("Answers to Bob, after {spelled(@invented, wins[0])}:\n{@failures(wins[0])}")
+  } else {
+    parts.push("Answers to Ann:\n{@failures(start)}")
+  }
+
+  parts.push("Best play:\n{@best_play(start, "Ann", "Bob")}")
+  parts.join("\n")
+}
+
+test "every byte that --best prints is the model's" (seed: u64) {
+  set_time_limit(120s)
+  var rng = random.new(seed)
+  invented = model.invent(edit rng)
+  start = if rng.chance(0.5) {
+    invented.deal(edit rng, 6)
+  } else {
+    invented.deal_exactly(edit rng, rng.between(4, 7), rng.between(4, 7))
+  }
+
+  var report = report_for(invented, start), columnist = Columnist { invented }
+  expect report.best_summary() == columnist.column(start)
+}
+
+// Returns the moves that a part of a report lists, without what's said about them.
+fn moves_under(report: Str, heading: Str) -> List<Text> {
+  part = report.split_text("\n\n").first_where(each => each.starts_with(heading)) else return []
+  part.lines()[1..].map(line => "{line.cut_text(" ->").0.cut_text(" (").0.cut(',').0.trim()}")
+}
+
+// These deals are too large for the model to try every move.
+test "--best has the usual winner and plays, each move once, and a line of its length" (seed: u64) {
+  set_time_limit(120s)
+  var rng = random.new(seed)
+  invented = model.invent(edit rng)
+  start = invented.deal_exactly(edit rng, rng.between(7, 10), rng.between(7, 10))
+  var report = report_for(invented, start)
+  (usual, text) = (report.summary(), report.best_summary())
+  [winner, "wins", "in", length] = text.lines()[0].words().list() else panic("no length")
+  expect usual.starts_with("{winner} wins.\n")
+
+  winning = moves_under(text, "Winning plays:")
+  expect winning.sorted() == moves_under(usual, "Winning plays:").sorted()
+  failing = moves_under(text, if winner == "Ann" { "Tries that fail:" } else { "Answers to Ann:" })
+  legal = invented.next_states(start).map(next => spelled(invented, next))
+  expect (winning + failing).sorted() == legal.sorted()
+
+  var state = copy start, turns = 0
+  for turn, printed in moves_under(text, "Best play:") {
+    player = if turn % 2 == 0 { "Ann" } else { "Bob" }
+    expect not state.waiter.is_empty()
+    state = follow(invented, state, printed.strip_prefix("{player}: ") else panic("wrong player"))
+    turns += Int(player == winner)
+    expect state.waiter.is_empty() == (length == "{turns}.")
+  }
+
+  expect state.waiter.is_empty() or (winner == "Ann" and length == "1.")
 }

@@ -1,14 +1,25 @@
 // Finds who wins a position when both players do their best, and with which moves.
 import ./chooser { Chooser }
 import ./game { Move, Position }
+import ./lengths { Lengths, Win }
 import ./rules { Rules }
 import ./team { Setup, Team }
 
-pub type Solver { pub readonly rules: Rules, pub readonly chooser: Chooser, team: Team }
+pub type Solver {
+  pub readonly rules: Rules,
+  pub readonly chooser: Chooser,
+  team: Team,
+  lengths: Lengths,
+}
   claim @chooser.rules == @rules
 
 pub fn Solver.new(rules: Rules, setup: Setup) -> Solver {
-  Solver { rules, chooser: Chooser.new(rules), team: Team.new(rules, setup) }
+  Solver {
+    rules,
+    chooser: Chooser.new(rules),
+    team: Team.new(rules, setup),
+    lengths: Lengths.new(rules, setup.memo_slots / 2),
+  }
 }
 
 pub fn Solver.mover_wins(edit self, position: Position) -> Bool { @team.mover_wins(position) }
@@ -38,3 +49,9 @@ pub fn Solver.winning_moves(edit self, position: Position) -> List<Move> {
 
   winning
 }
+
+// The mover has to have a win.
+pub fn Solver.quickest_win(edit self, position: Position) -> Win { @lengths.quickest_win(position) }
+
+// The mover has to be the loser.
+pub fn Solver.turns_to_lose(edit self, faced: Position) -> Int { @lengths.turns_to_lose(faced) }

@@ -24,7 +24,14 @@ pub fn all_exchanges(edit solver: Solver, position: Position) -> List<Exchange> 
 
 // Says whether the mover could play, but only wins by passing. The move has to win.
 pub fn is_necessary_pass(edit solver: Solver, position: Position, move: Move) -> Bool {
-  if move is not :pass or position.must_pass(solver.rules) { return false }
-  position.moves(solver.rules)
-    .all(each => each is :pass or solver.mover_wins(position.after(solver.rules, each)))
+  move is :pass
+    and not position.must_pass(solver.rules)
+    and is_only_win(edit solver, position, move)
+}
+
+// Says whether the mover has other moves, and they all lose. The move has to win.
+pub fn is_only_win(edit solver: Solver, position: Position, move: Move) -> Bool {
+  moves = position.moves(solver.rules)
+  moves.size > 1
+    and moves.all(each => each == move or solver.mover_wins(position.after(solver.rules, each)))
 }
