@@ -35,7 +35,10 @@ fn read_puzzle(options: Options) -> puzzle.Puzzle {
 
 fn print_solution(edit solution: Report, options: Options) {
   if options.proof {
-    solution.write_proof(bytes => print_now(bytes))
+    solution.write_proof(
+      if options.best { :quickest } else { :plainest },
+      bytes => print_now(bytes),
+    )
   } else {
     print_now(if options.best { solution.best_summary() } else { solution.summary() })
   }

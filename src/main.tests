@@ -299,6 +299,48 @@ test "--best counts from the position that the moves leave, in which the mover m
   })
 }
 
+test "--best --proof gives the length, and only the quickest answers" with scenarios {
+  stdout = """
+    Ann wins in 3.
+
+    1. Bob: 5 10 J | Ann: 3 4 5 J | Bob to beat single 8
+      single 10 -> single J, see 2
+      single J -> pass, see 3
+      pass -> single J, see 4
+
+    2. Bob: 5 J | Ann: 3 4 5 | Bob to beat single J
+      pass -> straight 3 4 5 (out)
+
+    3. Bob: 5 10 | Ann: 3 4 5 J | Bob to lead
+      single 5 -> single J, see 5
+      single 10 -> single J, see 6
+
+    4. Bob: 5 10 J | Ann: 3 4 5 | Bob to beat single J
+      pass -> straight 3 4 5 (out)
+
+    5. Bob: 10 | Ann: 3 4 5 | Bob to beat single J
+      pass -> straight 3 4 5 (out)
+
+    6. Bob: 5 | Ann: 3 4 5 | Bob to beat single J
+      pass -> straight 3 4 5 (out)
+
+    """
+  with_deal("hand Ann: 3 4 5 8 J\nhand Bob: 5 10 J", () => {
+    expect run_command("--best --proof in 'single 8'") == CommandResult { stdout }
+  })
+}
+
+test "--best --proof starts with the quickest play, and doesn't mark it as the only one"
+    with scenarios {
+  (deal, start) = each(
+    (patience, "Ann wins in 9.\n\nStart with single 8, see 1\n"),
+    ("hand Ann: 6 6\nhand Bob: 3", "Ann wins in 1.\n\nStart with pair 6 6 (out)\n"),
+  )
+  with_deal(deal, () => {
+    expect run_command("--best --proof in").stdout.starts_with(start)
+  })
+}
+
 test "--best prints only the winner if the moves end the game" with scenarios {
   stdout = "Ann wins.\n"
   with_deal("hand Ann: 6 6\nhand Bob: 3 K", () => {
@@ -318,6 +360,7 @@ test "a move that breaks the rules is refused" with scenarios {
   with_deal("hand Ann: 5 9\nhand Bob: 5 K K", () => {
     expect run_command("in 5 pass 9") == CommandResult { stdout: "Ann wins.\n" }
     expect run_command("--proof in 5 pass 9") == CommandResult { stdout: "Ann wins.\n" }
+    expect run_command("--best --proof in 5 pass 9") == CommandResult { stdout: "Ann wins.\n" }
     for (moves, message) in [
       ("pass", "move 1: Ann has the lead, and can't pass"),
       ("K", "move 1: Ann doesn't hold those cards"),

@@ -14,7 +14,7 @@ import ./numbering { Numbering, Spot }
 import ./rules { Play, Rules }
 import ./sheet { Piece, Sheet }
 import ./solver { Solver }
-import ./strategy
+import ./strategy { Aim }
 
 const pages_per_stage = 12
 
@@ -37,6 +37,7 @@ type Page {
 pub fn write<E>(
   edit solver: Solver,
   first: Position,
+  aim: Aim,
   winner: Str,
   loser: Str,
   spots_per_page: Size,
@@ -60,9 +61,9 @@ pub fn write<E>(
     _ = parallel.both_complete(
       () => for page in written { add(page.sheet.bytes()) },
       () => parallel.both_complete(
-        () => for edit page in settled { page.settle(edit solver, edit numbering) },
+        () => for edit page in settled { page.settle(edit solver, aim, edit numbering) },
         () => parallel.each_index(pages_per_stage, index => {
-          drafted[index].draft(chooser)
+          drafted[index].draft(chooser, aim)
           set[index].set_text(wording)
         }),
       ),
@@ -83,7 +84,7 @@ inline fn position_of(spot: Spot) -> Position {
   Position { mover: spot.loser, waiter: spot.winner, on_table: batch.play_of(spot.last_move) }
 }
 
-simd fn Page.draft(edit self, chooser: Chooser) {
+simd fn Page.draft(edit self, chooser: Chooser, aim: Aim) {
   var lines = replace(edit @lines, []), line_ends = replace(edit @line_ends, [])
   var replies = List<Move>(), answers = List<Move>()
   lines.clear()
@@ -95,7 +96,10 @@ simd fn Page.draft(edit self, chooser: Chooser) {
       replied = faced.after(chooser.rules, reply)
       chooser.catalog.list_moves(replied, edit answers)
       var next = spot, remark = Remark.unknown
-      if chooser.plain_win(replied, answers) is some(answer) {
+
+      // A plain win may not be the quickest, unless there's no choice.
+      if (aim is :plainest or answers.size == 1)
+          and chooser.plain_win(replied, answers) is some(answer) {
         next = spot_of(replied.after(chooser.rules, answer))
         if answer is :play(_) or answers.size == 1 { remark = remark_on(next) }
       }
@@ -113,11 +117,11 @@ inline fn remark_on(next: Spot) -> Remark {
   if next.winner == 0 { :out } else { :none_needed }
 }
 
-fn Page.settle(edit self, edit solver: Solver, edit numbering: Numbering) {
+fn Page.settle(edit self, edit solver: Solver, aim: Aim, edit numbering: Numbering) {
   var start = 0
   for index, spot in @spots {
     for edit line in @lines[start..@line_ends[index]] {
-      if line.remark is :unknown { line.search(edit solver, position_of(spot)) }
+      if line.remark is :unknown { line.search(edit solver, aim, position_of(spot)) }
     }
 
     start = @line_ends[index]
@@ -130,9 +134,9 @@ fn Page.settle(edit self, edit solver: Solver, edit numbering: Numbering) {
   }
 }
 
-fn Line.search(edit self, edit solver: Solver, faced: Position) {
+fn Line.search(edit self, edit solver: Solver, aim: Aim, faced: Position) {
   replied = faced.after(solver.rules, batch.move_of(@reply))
-  answer = solver.winning_move(replied)
+  answer = strategy.choose(edit solver, replied, aim)
   @next = spot_of(replied.after(solver.rules, answer))
   is_necessary = strategy.is_necessary_pass(edit solver, replied, answer)
   @remark = if is_necessary { :necessary } else { remark_on(@next) }

@@ -5,7 +5,7 @@ import ./notation { move_text }
 import ./proof
 import ./puzzle { Puzzle }
 import ./solver { Solver }
-import ./strategy { Exchange }
+import ./strategy { Aim, Exchange }
 import ./team { Setup }
 
 pub type Report {
@@ -52,15 +52,16 @@ pub fn Report.summary(edit self) -> Text {
 // The same with lengths, the tries that fail, and the best play on both sides.
 pub fn Report.best_summary(edit self) -> Text {
   analysis = best.analyze(edit @solver, @start)
-  @name_winner(not analysis.wins.is_empty())
+  mover_wins = not analysis.wins.is_empty()
+  @name_winner(mover_wins)
+  var text = @length_line(mover_wins)
   opening = analysis.wins.first() else {
-    if @start.is_over() { return "{@winner} wins.\n" }
-    return "{@winner} wins in {@solver.turns_to_lose(@start)}.\n"
-      + "\nAnswers to {@loser}:\n{@tries_text(@start, analysis.tries)}"
-      + "\nBest play:\n{@best_line_from(@start)}"
+    if @start.is_over() { return text }
+    text.add("\nAnswers to {@loser}:\n{@tries_text(@start, analysis.tries)}")
+    return "{text}\nBest play:\n{@best_line_from(@start)}"
   }
 
-  var text = "{@winner} wins in {opening.turns}.\n\nWinning plays:\n"
+  text.add("\nWinning plays:\n")
   for win in analysis.wins {
     text.add("  {@marked_text(@start, win.move)}, in {win.turns}\n")
   }
@@ -78,20 +79,36 @@ pub fn Report.best_summary(edit self) -> Text {
 }
 
 // Writes the whole strategy.
-pub fn Report.write_proof<E>(edit self, add: fn([u8]) fails E, spots_per_page: Size = 128) {
+pub fn Report.write_proof<E>(
+  edit self,
+  aim: Aim,
+  add: fn([u8]) fails E,
+  spots_per_page: Size = 128,
+) {
   mover_wins = @solver.mover_wins(@start)
   @name_winner(mover_wins)
-  add("{@winner} wins.\n")
+  add(if aim is :quickest { @length_line(mover_wins) } else { "{@winner} wins.\n" })
   var first = @start
   if mover_wins {
-    opening = @solver.winning_move(@start)
+    opening = strategy.choose(edit @solver, @start, aim)
     first = @start.after(@solver.rules, opening)
     add("\nStart with {@winning_text(@start, opening)}")
     add(if first.is_over() { "\n" } else { ", see 1\n" })
   }
 
   if first.is_over() { return }
-  proof.write(edit @solver, first, @winner, @loser, spots_per_page, add)
+  proof.write(edit @solver, first, aim, @winner, @loser, spots_per_page, add)
+}
+
+fn Report.length_line(edit self, mover_wins: Bool) -> Text {
+  if @start.is_over() { return "{@winner} wins.\n" }
+  turns = if mover_wins {
+    @solver.quickest_win(@start).turns
+  } else {
+    @solver.turns_to_lose(@start)
+  }
+
+  "{@winner} wins in {turns}.\n"
 }
 
 fn Report.line_from(edit self, lost: Position) -> Text {

@@ -45,13 +45,20 @@ fn follow_winner(edit solved: Solved, state: State, printed: Str) -> State {
 }
 
 // Follows the winner's move, and notes which state the position that it refers to has to be.
-fn follow_answer(edit solved: Solved, state: State, printed: Str, edit promised: Map<Int, State>) {
+fn follow_answer(
+  edit solved: Solved,
+  state: State,
+  printed: Str,
+  edit promised: Map<Int, State>,
+) -> State {
   (move, reference) = printed.cut_text(", see ")
   next = follow_winner(edit solved, state, move)
   expect next.waiter.is_empty() == (reference is none)
   if reference is some(number) {
     expect promised.get_or_insert(number.to_int() else panic("no number"), next) == next
   }
+
+  next
 }
 
 // There has to be a line for each reply, and no reply may go out. Returns each with its answer.
@@ -73,44 +80,41 @@ fn heading(invented: Game, faced: State, winner: Str, loser: Str) -> Text {
 
 // If every reply is answered until the winner is out, it's a win. So the plain search is only asked
 // about the remarks on passes.
-fn check_proof(invented: Game, start: State, spots_per_page: Size) {
-  var printed = List<u8>(), promised = Map<Int, State>()
+fn check_proof(invented: Game, start: State, aim: Aim, spots_per_page: Size) {
+  var printed = List<u8>(), promised = Map<Int, State>(), chosen = List<(State, State)>()
   var report = report_for(invented, start), solved = Solved.new(invented, start)
-  report.write_proof(bytes => printed.extend(bytes), spots_per_page)
+  report.write_proof(aim, bytes => printed.extend(bytes), spots_per_page)
   text = printed.utf8_lossy()
   var sections = text.trim().split_text("\n\n").map(section => section.lines())
-  (winner, loser) = if sections.remove(0) == ["Ann wins."] {
-    ("Ann", "Bob")
-  } else {
-    ("Bob", "Ann")
-  }
+  (winner, loser) = if text.starts_with("Ann") { ("Ann", "Bob") } else { ("Bob", "Ann") }
+  var columnist = Columnist { invented }
+  length = if aim is :quickest { " in {columnist.outcome(start).turns}" } else { "" }
+  expect sections.remove(0) == ["{winner} wins{length}."]
 
   if winner == "Ann" {
-    follow_answer(
-      edit solved,
-      start,
-      sections.remove(0)[0].trim_prefix("Start with "),
-      edit promised,
-    )
+    opening = sections.remove(0)[0].trim_prefix("Start with ")
+    chosen.push((start, follow_answer(edit solved, start, opening, edit promised)))
   } else {
-    expect text.starts_with("Bob wins.\n")
     promised[1] = start
   }
 
   for index, lines in sections {
     expect lines[0] == "{index + 1}. {heading(invented, promised[index + 1], winner, loser)}"
     for (replied, answer) in answers_in(invented, promised[index + 1], lines[1..]) {
-      follow_answer(edit solved, replied, answer, edit promised)
+      chosen.push((replied, follow_answer(edit solved, replied, answer, edit promised)))
     }
   }
 
   expect promised.size == sections.size
+  if aim is :quickest {
+    for (state, next) in chosen { expect next == columnist.wins(state)[0] }
+  }
 }
 
 test "a proof answers every reply with a legal move, until the winner is out" (seed: u64) {
   var rng = random.new(seed)
   invented = model.invent(edit rng)
-  check_proof(invented, invented.deal(edit rng, 7), spots_per_page: rng.between(1, 3))
+  check_proof(invented, invented.deal(edit rng, 7), :plainest, spots_per_page: rng.between(1, 3))
 }
 
 test "so does the proof of a larger deal" (seed: u64) {
@@ -118,7 +122,14 @@ test "so does the proof of a larger deal" (seed: u64) {
   var rng = random.new(seed)
   invented = model.invent(edit rng)
   start = invented.deal_exactly(edit rng, rng.between(8, 11), rng.between(8, 11))
-  check_proof(invented, start, spots_per_page: rng.between(1, 128))
+  check_proof(invented, start, :plainest, spots_per_page: rng.between(1, 128))
+}
+
+test "with --best, a proof also has the length, and the first of the quickest moves" (seed: u64) {
+  set_time_limit(120s)
+  var rng = random.new(seed)
+  invented = model.invent(edit rng)
+  check_proof(invented, invented.deal(edit rng, 7), :quickest, spots_per_page: rng.between(1, 3))
 }
 
 // Every line of the usual report is accounted for.

@@ -2,6 +2,17 @@
 import ./game { Move, Position }
 import ./solver { Solver }
 
+// Which of the winner's moves is shown, if several win.
+pub type Aim = plainest | quickest
+
+// The mover has to have a win.
+pub fn choose(edit solver: Solver, position: Position, aim: Aim) -> Move {
+  match aim {
+    :plainest => solver.winning_move(position)
+    :quickest => solver.quickest_win(position).move
+  }
+}
+
 // A move of the loser's, the winner's answer, and the position that the loser faces after both.
 pub data Exchange { reply: Move, answer: Move, next: Position }
 
