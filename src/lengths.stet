@@ -7,10 +7,22 @@ import ./catalog { Catalog }
 import ./game { Move, Position }
 import ./matching
 import ./rules { Rules }
-import ./shedding { Shedder }
+import ./shedding { Shedder, moves_stay_sound, needs, waiters_shed }
+import ./turns { is_sound, loses_in, loses_within, next, wins_in, wins_within }
 
 // A winning move, and the length of the win, which counts that move.
 pub data Win { move: Move, turns: Int }
+
+// Says whether the move is legal and wins in just that many turns, and no move wins in fewer.
+pub spec fn Win.is_quickest(self, rules: Rules, position: Position) -> Bool {
+  @is_exact(rules, position) and wins_in(rules, position, @turns)
+}
+
+pub spec fn Win.is_exact(self, rules: Rules, position: Position) -> Bool {
+  not position.is_over()
+    and position.allows(rules, @move)
+    and loses_in(rules, next(rules, position, @move), @turns - 1)
+}
 
 // A move with the fewest plays that its player would still need. The lowest `order` goes first.
 data Attempt { move: Move, plays_left: Int, order: Int }
@@ -22,21 +34,42 @@ pub type Lengths {
   bounds: Bounds,
   moves: List<Move> = [],
 }
+  claim @catalog.rules == @rules and @shedder.rules == @rules and @bounds.rules == @rules
 
 pub fn Lengths.new(rules: Rules, max_slots: Size) -> Lengths {
+  claim result.rules == rules
+
   Lengths {
     rules,
     catalog: Catalog.new(rules),
     shedder: Shedder.new(rules),
-    bounds: Bounds.new(max_slots),
+    bounds: Bounds.new(rules, max_slots),
   }
 }
 
 // Returns the first of the quickest moves. The mover has to have a win.
 pub fn Lengths.quickest_win(edit self, position: Position) -> Win {
+  claim @rules == old @rules
+  claim if is_sound(@rules, position) { result.is_quickest(@rules, position) }
+
+  proof if is_sound(@rules, position) { moves_stay_sound(@rules, position) }
   moves = position.moves(@rules)
   for turns in 1..turn_limit(position) {
-    for move in moves {
+    invariant @rules == old @rules
+    invariant if is_sound(@rules, position) {
+      every move in moves {
+        not loses_within(@rules, next(@rules, position, move), turns - 2)
+      }
+    }
+
+    for index, move in moves {
+      invariant @rules == old @rules
+      invariant if is_sound(@rules, position) {
+        every earlier in moves[..index] {
+          not loses_within(@rules, next(@rules, position, earlier), turns - 1)
+        }
+      }
+
       if @loses_within(position.after(@rules, move), turns - 1) { return Win { move, turns } }
     }
   }
@@ -46,7 +79,13 @@ pub fn Lengths.quickest_win(edit self, position: Position) -> Win {
 
 // Returns how many more turns the waiter takes to win. The mover has to be the loser.
 pub fn Lengths.turns_to_lose(edit self, faced: Position) -> Int {
+  claim @rules == old @rules
+  claim if is_sound(@rules, faced) { loses_in(@rules, faced, result) }
+
   for turns in 0..turn_limit(faced) {
+    invariant @rules == old @rules
+    invariant if is_sound(@rules, faced) { not loses_within(@rules, faced, turns - 1) }
+
     if @loses_within(faced, turns) { return turns }
   }
 
@@ -59,12 +98,27 @@ fn turn_limit(position: Position) -> Int {
 }
 
 fn Lengths.wins_within(edit self, position: Position, turns: Int) -> Bool {
+  claim @rules == old @rules
+  claim if is_sound(@rules, position) { result == wins_within(@rules, position, turns) }
+
+  proof if is_sound(@rules, position) { moves_stay_sound(@rules, position) }
   attempts = @attempts(position, prefers_low: true)
   for attempt in attempts {
     if attempt.plays_left < turns { @bounds.prefetch(position.after(@rules, attempt.move)) }
   }
 
-  for attempt in attempts {
+  for index, attempt in attempts {
+    invariant @rules == old @rules
+    invariant if is_sound(@rules, position) {
+      every earlier in attempts[..index] {
+        not loses_within(@rules, next(@rules, position, earlier.move), turns - 1)
+      }
+    }
+
+    proof if loses_within(@rules, next(@rules, position, attempt.move), turns - 1) {
+      waiters_shed(@rules, next(@rules, position, attempt.move), turns - 1)
+    }
+
     if attempt.plays_left < turns
         and @loses_within(position.after(@rules, attempt.move), turns - 1) {
       return true
@@ -75,11 +129,25 @@ fn Lengths.wins_within(edit self, position: Position, turns: Int) -> Bool {
 }
 
 fn Lengths.loses_within(edit self, faced: Position, turns: Int) -> Bool {
+  require turns >= 0
+  claim @rules == old @rules
+  claim if is_sound(@rules, faced) { result == loses_within(@rules, faced, turns) }
+
   if faced.is_over() { return true }
   if @bounds.recall(faced, turns) is some(is_lost) { return is_lost }
 
+  proof if is_sound(@rules, faced) { moves_stay_sound(@rules, faced) }
+  attempts = @attempts(faced, prefers_low: false)
+  if attempts.is_empty() { panic("the leader has no single card") }
   var is_lost = true
-  for attempt in @attempts(faced, prefers_low: false) {
+  for index, attempt in attempts {
+    invariant @rules == old @rules and is_lost
+    invariant if is_sound(@rules, faced) {
+      every earlier in attempts[..index] {
+        wins_within(@rules, next(@rules, faced, earlier.move), turns)
+      }
+    }
+
     is_lost = @wins_within(faced.after(@rules, attempt.move), turns)
     if not is_lost { break }
   }
@@ -91,17 +159,36 @@ fn Lengths.loses_within(edit self, faced: Position, turns: Int) -> Bool {
 // Plays that leave the fewest plays come first, and a pass comes last. Among equals, a low play is
 // the likeliest to win, and a high one to hold the winner up.
 inline fn Lengths.attempts(edit self, position: Position, prefers_low: Bool) -> List<Attempt> {
+  claim @rules == old @rules
+  claim if is_sound(@rules, position) {
+    every move: Move {
+      result.any(attempt => attempt.move == move)
+        == (not position.is_over() and position.allows(@rules, move))
+    }
+  }
+
+  claim every attempt in result {
+    needs(@rules, next(@rules, position, attempt.move).waiter, attempt.plays_left)
+  }
+
   @catalog.list_moves(position, edit @moves)
-  edit shedder = @shedder
-  var attempts = @moves.map(move => {
-    plays_left = shedder.fewest_plays(position.after(@rules, move).waiter)
+  var attempts = List<Attempt>()
+  attempts.reserve(@moves.size)
+  for index, move in @moves {
+    invariant @shedder.rules == @rules and attempts.size == index
+    invariant every at, attempt in attempts {
+      attempt.move == @moves[at]
+        and needs(@rules, next(@rules, position, attempt.move).waiter, attempt.plays_left)
+    }
+
+    plays_left = @shedder.fewest_plays(position.after(@rules, move).waiter)
     order = match move {
       :play(play) => 32 * plays_left + if prefers_low { play.rank } else { -play.rank }
       :pass => Int.max_value()
     }
 
-    Attempt { move, plays_left, order }
-  })
+    attempts.push(Attempt { move, plays_left, order })
+  }
 
   attempts.sort_by(attempt => attempt.order)
   attempts

@@ -4,6 +4,7 @@ import ./game { Move, Position }
 import ./lengths { Lengths, Win }
 import ./rules { Rules }
 import ./team { Setup, Team }
+import ./turns { is_sound, loses_in }
 
 pub type Solver {
   pub readonly rules: Rules,
@@ -11,7 +12,7 @@ pub type Solver {
   team: Team,
   lengths: Lengths,
 }
-  claim @chooser.rules == @rules
+  claim @chooser.rules == @rules and @lengths.rules == @rules
 
 pub fn Solver.new(rules: Rules, setup: Setup) -> Solver {
   Solver {
@@ -51,7 +52,17 @@ pub fn Solver.winning_moves(edit self, position: Position) -> List<Move> {
 }
 
 // The mover has to have a win.
-pub fn Solver.quickest_win(edit self, position: Position) -> Win { @lengths.quickest_win(position) }
+pub fn Solver.quickest_win(edit self, position: Position) -> Win {
+  claim @rules == old @rules
+  claim if is_sound(@rules, position) { result.is_quickest(@rules, position) }
+
+  @lengths.quickest_win(position)
+}
 
 // The mover has to be the loser.
-pub fn Solver.turns_to_lose(edit self, faced: Position) -> Int { @lengths.turns_to_lose(faced) }
+pub fn Solver.turns_to_lose(edit self, faced: Position) -> Int {
+  claim @rules == old @rules
+  claim if is_sound(@rules, faced) { loses_in(@rules, faced, result) }
+
+  @lengths.turns_to_lose(faced)
+}

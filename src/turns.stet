@@ -1,12 +1,19 @@
 // What the length of a win is. The claims of other modules use these terms, and none is built.
-import ./cards { Cards }
-import ./game { Move, Position, is_legal }
-import ./rules { Play, Rules }
+import ./cards
+import ./game { Move, Position }
+import ./rules { Rules }
 
 // Where a move leads, as `Position.after` is proved to work out.
 pub spec fn next(rules: Rules, position: Position, move: Move) -> Position {
   :play(play) = move else return Position { mover: position.waiter, waiter: position.mover }
   Position { mover: position.waiter, waiter: position.mover -% rules.laid(play), on_table: play }
+}
+
+// Each puzzle that's read starts from such a position, and legal moves only lead to others.
+pub spec fn is_sound(rules: Rules, position: Position) -> Bool {
+  cards.is_packed(position.mover)
+    and cards.is_packed(position.waiter)
+    and rules.could_lie(position.on_table)
 }
 
 // Says whether the mover can go out in that many turns or fewer, against every defense.

@@ -176,3 +176,12 @@ proof fn one_more_play(rules: Rules, hand: Cards, plays: Int) {
     }
   }
 }
+
+pub proof fn moves_stay_sound(rules: Rules, position: Position) {
+  require is_sound(rules, position)
+  claim every move: Move {
+    if position.allows(rules, move) { is_sound(rules, next(rules, position, move)) }
+  } by {
+    if move is :play(play) { what_is_left(rules, position.mover, play) }
+  }
+}
