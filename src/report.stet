@@ -125,11 +125,11 @@ fn Report.line_from(edit self, lost: Position) -> Text {
 
 fn Report.best_line_from(edit self, lost: Position) -> Text {
   var text = "", faced = lost
-  for step in best.line_from(edit @solver, lost) {
-    replied = faced.after(@solver.rules, step.move)
-    text.add("  {@loser}: {move_text(@solver.rules, step.move)}\n")
-    text.add("  {@winner}: {@marked_text(replied, step.answer.move)}\n")
-    faced = replied.after(@solver.rules, step.answer.move)
+  for exchange in best.line_from(edit @solver, lost) {
+    replied = faced.after(@solver.rules, exchange.reply)
+    text.add("  {@loser}: {move_text(@solver.rules, exchange.reply)}\n")
+    text.add("  {@winner}: {@marked_text(replied, exchange.answer)}\n")
+    faced = exchange.next
   }
 
   text
