@@ -41,12 +41,32 @@ spec fn Candidate.follows(self, rules: Rules, hand: Cards, other: Cards) -> Bool
     and @essence.has_outlines_of(rules, other, @left.hand)
 }
 
+// Says whether the candidate is a move from the position. It costs the mover just its cards.
+spec fn Candidate.is_from(self, position: Position, rules: Rules) -> Bool {
+  @left.hand == position.mover - batch.cost_of(rules, @move)
+}
+
+// The position that's searched when the candidate is opened with this hand to move.
+spec fn Candidate.facing(self, mover: Cards) -> Position {
+  Position { mover, waiter: @left.hand, on_table: batch.play_of(@move) }
+}
+
+// Says whether the move hands the turn to the other player, whose cards are untouched. After a
+// pass, the hands have only changed places, and the table is clear.
+spec fn hands_over(rules: Rules, before: Position, after: Position) -> Bool {
+  after.mover == before.waiter and match after.on_table {
+    none => after.waiter == before.mover
+    some(play) => after.waiter == before.mover - rules.laid(play)
+  }
+}
+
 // A candidate that's still to be searched.
 data Choice { promise: Int, candidate: Size }
 
 // A position that's being searched. Its own candidates and choices are the last of those stacks,
 // from these places on.
 data Frame {
+  position: ProofOnly<Position>,
   cause: Size,  // The candidate that led to it.
   first_candidate: Size,
   first_choice: Size,
@@ -76,6 +96,47 @@ pub type Search {
 }
   claim batch.have_costs(@details, @splitter.catalog.rules)
   claim are_marked(@candidates, @splitter.catalog.rules)
+
+  // The players take turns all the way down the line that's being searched.
+  claim every depth in 1..@frames.size {
+    hands_over(@splitter.catalog.rules, @frames[depth - 1].position, @frames[depth].position)
+  }
+  claim are_stacked(@frames, @candidates, @candidate_count, @choices.size)
+  claim are_chosen_from(@choices, @frames, @candidates, @candidate_count, @splitter.catalog.rules)
+
+// Each frame's cause is its position, and its own candidates and choices are above its parent's.
+spec fn are_stacked(frames: [Frame], candidates: [Candidate], count: Int, choices: Int) -> Bool {
+  count <= candidates.size and every depth, frame in frames {
+    frame.cause < frame.first_candidate <= count
+      and frame.first_choice <= choices
+      and frame.position == candidates[frame.cause].facing(frame.position.mover)
+      and every later in depth + 1..frames.size {
+        frame.first_candidate <= frames[later].first_candidate
+          and frame.first_choice <= frames[later].first_choice
+      }
+  }
+}
+
+// Each of a frame's choices is a move from its position.
+spec fn are_chosen_from(
+  choices: [Choice],
+  frames: [Frame],
+  candidates: [Candidate],
+  count: Int,
+  rules: Rules,
+) -> Bool {
+  every depth, frame in frames {
+    every index, choice in choices {
+      if index >= frame.first_choice
+          and (depth + 1 == frames.size or index < frames[depth + 1].first_choice) {
+        choice.candidate
+            < (if depth + 1 == frames.size { count } else { frames[depth + 1].first_candidate })
+          and choice.candidate < candidates.size
+          and candidates[choice.candidate].is_from(frame.position, rules)
+      }
+    }
+  }
+}
 
 spec fn are_marked(candidates: [Candidate], rules: Rules) -> Bool {
   every each in candidates { outline.are_links(each.left.links, rules, each.left.hand) }
@@ -181,6 +242,12 @@ inline fn Search.top(self) -> Frame { @frames[@frames.size - 1] }
 
 // Makes the position the first candidate. Returns false if it's known to be lost.
 inline fn Search.begin(edit self, board: Board, position: Position) -> Bool {
+  proved require @frames.is_empty()
+  claim @frames.is_empty()
+  claim if result {
+    @candidate_count == 1 and @candidates[0].facing(position.mover) == position
+  }
+
   if position.is_over() { return false }
   move = batch.move_id(position.on_table)
   essence = memo.essence_of(edit @splitter, position.mover, position.waiter, @details[move])
@@ -198,6 +265,14 @@ inline fn Search.is_lost(self, board: Board, essence: Essence) -> Bool {
 inline fn Search.open(edit self, board: Board, hand: Cards, cause: Size) -> Bool {
   spec rules = old @splitter.catalog.rules
   spec before = old @candidates[cause]
+  proved require cause < @candidate_count
+
+  // The turn has gone to the other player, even if this wins at once and never gets a frame.
+  proved require if @frames.last() is some(parent) {
+    hands_over(@splitter.catalog.rules, parent.position, @candidates[cause].facing(hand))
+  } else {
+    @goal < board.goals.size and @candidates[cause].facing(hand) == board.goals[@goal].position
+  }
 
   // Each move that's kept is legal, and leads where the rules say.
   claim if not result and rules.could_lie(batch.play_of(before.move)) {
@@ -233,6 +308,9 @@ inline fn Search.open(edit self, board: Board, hand: Cards, cause: Size) -> Bool
 
   is_shared = (@frames.is_empty() or @top().is_shared) and @is_taken(board, cause)
   @frames.push(Frame {
+    position: proof_only(
+      Position { mover: hand, waiter: waiter.hand, on_table: batch.play_of(last_move) }
+    ),
     cause,
     first_candidate: first,
     first_choice: @choices.size,
@@ -281,6 +359,7 @@ inline fn Search.write_candidates(
   proved require next.is_of(@splitter.catalog.rules, other)
   claim @splitter.catalog.rules == old @splitter.catalog.rules
   claim @candidate_count <= result <= @candidates.size
+  claim every index in 0..@candidate_count { @candidates[index] == (old @candidates)[index] }
   claim every index in @candidate_count..result {
     (old @moves).has(@candidates[index].move)
       and @candidates[index].follows(@splitter.catalog.rules, hand, other)
@@ -300,6 +379,7 @@ inline fn Search.write_candidates(
     invariant @splitter.catalog.rules == old @splitter.catalog.rules
       and @candidate_count <= end <= @candidates.size
     invariant are_marked(@candidates, @splitter.catalog.rules)
+    invariant every index in 0..@candidate_count { @candidates[index] == (old @candidates)[index] }
     invariant every index in @candidate_count..end {
       (old @moves).has(@candidates[index].move)
         and @candidates[index].follows(@splitter.catalog.rules, hand, other)
@@ -330,6 +410,10 @@ inline fn Search.write_candidates(
 
 // Removes the top frame's most promising choice, and returns its candidate.
 inline fn Search.take_best_choice(edit self) -> Size {
+  proved require not @frames.is_empty() and @choices.size > @frames[@frames.size - 1].first_choice
+  claim result < @candidate_count
+    and @candidates[result].is_from(@frames[@frames.size - 1].position, @splitter.catalog.rules)
+
   last = @choices.size - 1
   var best = last, most = @choices[last].promise
   for index in @top().first_choice..last {
@@ -349,7 +433,18 @@ inline fn Search.close(edit self) -> Frame {
 }
 
 inline fn Search.return_to(edit self, depth: Size) {
-  while @frames.size > depth + 1 { _ = @close() }
+  proved require depth + 1 < @frames.size
+  claim @frames == (old @frames)[..depth + 1]
+    and @candidate_count == (old @frames)[depth + 1].first_candidate
+
+  while @frames.size > depth + 1 {
+    invariant depth < @frames.size <= old @frames.size and @frames == (old @frames)[..@frames.size]
+    invariant if @frames.size < old @frames.size {
+      @candidate_count == (old @frames)[@frames.size].first_candidate
+    }
+
+    _ = @close()
+  }
 }
 
 // A position with no choices left is lost, and so the one before it is won.
