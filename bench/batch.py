@@ -25,7 +25,8 @@ GAMES = [
     ("ranks: 3 4 5 6 7 8 9 10 J Q K A 2\n" + SETS + "allow quad: set 4\n", []),
 ]
 
-PARTS = [(17, 17, []), (20, 17, []), (20, 20, []), (14, 14, ["--proof"])]
+PARTS = [(17, 17, []), (20, 17, []), (20, 20, []), (14, 14, ["--proof"]),
+         (12, 12, ["--best"]), (12, 12, ["--best", "--proof"]), (14, 14, ["--best"])]
 
 
 def deal(rng, game, first, second):
@@ -61,7 +62,7 @@ def main():
         puzzles = [deal(rng, GAMES[i % 3], first, second) for i in range(30)]
         times, peaks, sums = zip(*(run([sys.argv[1]] + options, each) for each in puzzles))
         total += sum(times)
-        print(f"{first} and {second} {' '.join(options):7} {sum(times):8.3f} s in all,"
+        print(f"{first} and {second} {' '.join(options):14} {sum(times):8.3f} s in all,"
               f" median {sorted(times)[15]:.3f} s, slowest {max(times):.3f} s,"
               f" peak {max(peaks):.0f} MB, checksum {zlib.crc32(repr(sums).encode()):08x}",
               flush=True)

@@ -2,7 +2,8 @@
 """Replays what the built program, $PROGRAM, prints for --proof on deals of full size.
 
 If every reply is answered with a legal move until the winner is out, it's a win, so this needs no
-search. The rules here are written from README.md, and share nothing with the program.
+search. With --best, the longest line also has to have just the length that's announced. The rules
+here are written from README.md, and share nothing with the program.
 """
 import functools
 import os
@@ -74,12 +75,12 @@ class Game:
                 for play, (counts, *_) in self.plays.items() if all(map(int.__le__, counts, hand))}
 
 
-def replay(puzzle, printed):
+def replay(puzzle, printed, has_length):
     game = Game(puzzle)
     verdict, *sections = printed.rstrip("\n").split("\n\n")
-    winner = verdict.removesuffix(" wins.")
+    winner = verdict.partition(" ")[0]
     [loser] = [player for player in game.hands if player != winner]
-    promised = {}
+    promised, followers = {}, {}
 
     def follow_answer(text, losing, winning, last):
         text, _, number = text.partition(", see ")
@@ -92,12 +93,19 @@ def replay(puzzle, printed):
         check(remark == "" or (remark == "necessary)" and may_be_necessary), f"the remark in {text}")
         faced = (losing, moves[move], move)
         check(promised.setdefault(int(number), faced) == faced, f"{number} is two positions")
+        return int(number)
+
+    @functools.cache
+    def most_turns(number):
+        """Counts the winner's turns from a position, or from None if they're out."""
+        return 0 if number is None else 1 + max(map(most_turns, followers[number]))
 
     start = (game.hands[loser], game.hands[winner], "pass")
-    if winner == next(iter(game.hands)):
-        follow_answer(sections.pop(0).removeprefix("Start with "), *start)
+    mover_wins = winner == next(iter(game.hands))
+    if mover_wins:
+        first = follow_answer(sections.pop(0).removeprefix("Start with "), *start)
     else:
-        promised[1] = start
+        first, promised[1] = 1, start
 
     for number, section in enumerate(sections, 1):
         heading, *lines = section.split("\n")
@@ -110,9 +118,12 @@ def replay(puzzle, printed):
         check(sorted(reply for reply, _ in exchanges) == sorted(replies), f"the replies in {number}")
         for reply, answer in exchanges:
             check(any(replies[reply]), f"{loser} goes out in {number}")
-            follow_answer(answer, replies[reply], winning, reply)
+            follower = follow_answer(answer, replies[reply], winning, reply)
+            followers.setdefault(number, []).append(follower)
 
     check(len(promised) == len(sections), "a position is never answered")
+    length = f" in {mover_wins + most_turns(first)}" if has_length else ""
+    check(verdict == f"{winner} wins{length}.", f"the first line, {verdict}")
     return len(sections)
 
 
@@ -147,11 +158,14 @@ def main():
     puzzles += [deal(seed, CROWDED, 7, 20, 20) for seed in range(3)]
     puzzles += [deal(seed, CROWDED, 7, 32, 6) for seed in range(2)]
     puzzles += [deal(seed, CROWDED, 7, 6, 32) for seed in range(2, 4)]
-    for puzzle in puzzles:
-        solved = subprocess.run([os.environ["PROGRAM"], "--proof", "-"], input=puzzle, text=True,
-                                stdout=subprocess.PIPE, check=True, timeout=100)
+    runs = [(puzzle, []) for puzzle in puzzles]
+    runs += [(deal(seed, rules, 4, 12, 12), ["--best"])
+             for rules in (USUAL, CROWDED) for seed in range(4)]
+    for puzzle, options in runs:
+        solved = subprocess.run([os.environ["PROGRAM"], *options, "--proof", "-"], input=puzzle,
+                                text=True, stdout=subprocess.PIPE, check=True, timeout=100)
         try:
-            print(replay(puzzle, solved.stdout), "positions", flush=True)
+            print(replay(puzzle, solved.stdout, "--best" in options), "positions", flush=True)
         except (AssertionError, KeyError, ValueError) as error:
             sys.exit(f"the proof is wrong ({error!r}), for:\n{puzzle}")
 

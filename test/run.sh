@@ -57,6 +57,15 @@ for cores in 1 2 4 7; do
   expect_text sum '2686035399 7465471'
 done
 
+# The slowest of 1,500 deals of 12 cards a hand. Its first moves' lengths were checked against a
+# search that tries every move.
+for cores in 1 4; do
+  expect_exit 0 env STET_CORES=$cores timeout 50 "$PROGRAM" --best "$puzzles/long-defense.txt"
+  expect_text out 'Ann wins in 15.'
+  cksum < out > sum
+  expect_text sum '1344926310 1036'
+done
+
 # The fullest hands that fit in a word: seven cards of each of sixteen ranks.
 ranks='a b c d e f g h i j k l m n o p'
 hand="$ranks $ranks $ranks $ranks $ranks $ranks $ranks"
@@ -64,6 +73,13 @@ printf 'ranks: %s\nallow single: set 1\nhand Ann: %s\nhand Bob: %s\n' "$ranks" "
 expect_exit 0 timeout 50 "$PROGRAM" in
 expect_text out 'Ann wins.'
 expect_text out '(out)'
+
+# Bob can't beat a card, so Ann takes a turn for each of hers.
+printf 'ranks: %s\nallow single: set 1\nhand Ann: %s\nhand Bob: a\n' "$ranks" "$hand" > in
+expect_exit 0 timeout 50 "$PROGRAM" --best in
+expect_text out 'Ann wins in 112.'
+expect_exit 0 timeout 50 "$PROGRAM" --best --proof in
+expect_text out 'Ann wins in 112.'
 
 # The same hand with runs, which has too many ways to be split for the search to try them all.
 cat > in <<END
