@@ -56,7 +56,6 @@ pub fn analyze(edit solver: Solver, position: Position) -> Analysis {
   moves = position.moves(solver.rules)
   var found = Analysis { wins: [], tries: [] }
   for index, move in moves {
-    invariant solver.rules == rules
     invariant every each: Move { found.lists(each) == moves[..index].has(each) }
     invariant if is_sound(rules, position) {
       (every win in found.wins { win.is_exact(rules, position) })
@@ -140,8 +139,6 @@ fn most_stubborn(edit solver: Solver, faced: Position, turns: Int) -> Exchange {
 
   proof if is_sound(rules, faced) { moves_stay_sound(rules, faced) }
   for reply in faced.moves(solver.rules) {
-    invariant solver.rules == rules
-
     replied = faced.after(solver.rules, reply)
     answer = solver.quickest_win(replied)
     proof if is_sound(rules, replied) { moves_stay_sound(rules, replied) }

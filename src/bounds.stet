@@ -82,8 +82,6 @@ pub fn Bounds.record(edit self, faced: Position, turns: Int, is_enough: Bool) {
 fn Bounds.grow(edit self) {
   var larger = List.filled(2 * @entries.size, unused)
   for entry in @entries {
-    invariant every moved in larger { moved.is_true(@rules) }
-
     if entry != unused { larger[slot_of(entry.faced, larger.size)] = entry }
   }
 

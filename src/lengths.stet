@@ -55,7 +55,6 @@ pub fn Lengths.quickest_win(edit self, position: Position) -> Win {
   proof if is_sound(@rules, position) { moves_stay_sound(@rules, position) }
   moves = position.moves(@rules)
   for turns in 1..turn_limit(position) {
-    invariant @rules == old @rules
     invariant if is_sound(@rules, position) {
       every move in moves {
         not loses_within(@rules, next(@rules, position, move), turns - 2)
@@ -63,7 +62,6 @@ pub fn Lengths.quickest_win(edit self, position: Position) -> Win {
     }
 
     for index, move in moves {
-      invariant @rules == old @rules
       invariant if is_sound(@rules, position) {
         every earlier in moves[..index] {
           not loses_within(@rules, next(@rules, position, earlier), turns - 1)
@@ -83,7 +81,6 @@ pub fn Lengths.turns_to_lose(edit self, faced: Position) -> Int {
   claim if is_sound(@rules, faced) { loses_in(@rules, faced, result) }
 
   for turns in 0..turn_limit(faced) {
-    invariant @rules == old @rules
     invariant if is_sound(@rules, faced) { not loses_within(@rules, faced, turns - 1) }
 
     if @loses_within(faced, turns) { return turns }
@@ -108,7 +105,6 @@ fn Lengths.wins_within(edit self, position: Position, turns: Int) -> Bool {
   }
 
   for index, attempt in attempts {
-    invariant @rules == old @rules
     invariant if is_sound(@rules, position) {
       every earlier in attempts[..index] {
         not loses_within(@rules, next(@rules, position, earlier.move), turns - 1)

@@ -47,7 +47,6 @@ pub fn Shedder.fewest_plays(edit self, hand: Cards) -> Int {
   var fewest = cards.max_ranks * cards.max_copies
   leads = Position { mover: hand, waiter: hand }.moves(@rules)
   for index, lead in leads {
-    invariant @rules == old @rules
     invariant every earlier in leads[..index] {
       if earlier is :play(play) and play.rank == cards.lowest(hand) {
         needs(@rules, hand -% @rules.laid(play), fewest - 1)

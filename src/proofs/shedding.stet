@@ -56,7 +56,6 @@ proof fn lowest_goes_first(rules: Rules, hand: Cards, plays: Int) {
         }
       } by {
         plays_swap(rules, hand, first, low)
-        prove can_shed(rules, hand -% rules.laid(low), plays - 1)
       }
     }
   }
@@ -111,7 +110,6 @@ proof fn plays_swap(rules: Rules, hand: Cards, first: Play, second: Play) {
   claim hand -% rules.laid(first) -% rules.laid(second)
     == hand -% rules.laid(second) -% rules.laid(first)
 
-  what_is_left(rules, hand, first)
   cards_of_lead(rules, hand, first, hand)
   cards_of_lead(rules, hand -% rules.laid(first), second, hand)
   cards_swap(hand, rules.laid(first), rules.laid(second))
@@ -140,11 +138,7 @@ pub proof fn winners_shed(rules: Rules, position: Position, turns: Int) {
     }
   } by {
     waiters_shed(rules, next(rules, position, move), turns - 1)
-    if move is :play(play) {
-      prove can_lead(rules, position.mover, play)
-    } else {
-      one_more_play(rules, position.mover, turns)
-    }
+    if move is :pass { one_more_play(rules, position.mover, turns) }
   }
 }
 
