@@ -1,13 +1,16 @@
 # Notes
 
 ## Open questions about the spec
-None.
+- **May `--ending` add a `|`?** Its ticket only keeps those that the puzzle had. But with `run 3+` and
+  no 5 left, `ranks: 3 4 6` would make a straight of the hand `3 4 6`, which breaks rule 4 and can
+  change the winner. So on just such deals it adds one, as in `ranks: 3 4 | 6`. The other way would be
+  to keep the 5 in the line.
 
 ## Rules that must always hold
 1. Every play uses cards that its player really holds.
 2. Every play beats the one before it, and no legal play is overlooked.
 3. A pass clears the table and gives the other player the lead. The leader can't pass.
-4. Removing rank gaps never creates or destroys a run.
+4. Removing rank gaps never creates or destroys a run, in the search or in what `--ending` prints.
 5. The player who is said to win does win, and has an answer to every reply. Nobody moves once a hand
    is empty.
 6. The winning plays that are listed are all of them, including a pass.
@@ -16,6 +19,8 @@ None.
 8. `--best` names the same winner and winning plays as the usual report. If the mover wins, it lists
    each legal move once, as winning or as failing.
 9. The best play is legal, and its winner takes exactly the announced number of turns.
+10. Whatever `--ending` prints is accepted as a puzzle. Its hands, its player to move and its play on
+    the table are just those that the moves leave.
 
 ## Other rules
 - A full ending has up to 20 cards a hand. "In moments" is promised for the usual report, in games
@@ -39,4 +44,8 @@ None.
 - `(only)` marks a winning move whose player has other moves, which all lose, unless it's `(out)` or
   `(necessary)`. It's never printed without `--best`, or with `--proof`.
 - The output is the same on every run, however many cores there are.
-- If the moves on the command line end the game, only the winner is printed.
+- If the moves on the command line end the game, only the winner is printed. With `--ending` that's a
+  mistake, and its message names the winner.
+- `--ending` closes the gaps in the ranks from the lowest up. A gap gets a `|` only if closing it too
+  would give either hand a new run, of a size that the puzzle allows or that overrides.
+- `--ending` with `--best` or `--proof` is refused before the puzzle is read.
