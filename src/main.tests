@@ -396,3 +396,185 @@ test "a reader that goes away ends the tool with 141" with scenarios {
     expect process.wait_for_exit(1m) == 141
   })
 }
+
+const sets_rules = """
+  ranks: 3 4 5 6 7 8 9 10 J Q K A 2
+  allow single: set 1
+  allow pair: set 2
+  allow triple: set 3
+
+  """
+
+const joker_rules = """
+  ranks: 3 4 5 6 7 8 9 10 J Q K A | 2 | joker Joker
+  allow single: set 1
+  allow pair: set 2
+  allow straight: run 5+
+  override bomb: set 4
+  override rocket: cards joker Joker
+
+  """
+
+// Runs a test's commands on a machine whose file "in" has this puzzle.
+fn with_puzzle(text: Str, scene: fn()) {
+  scenarios.run(main, autostart: false, files: [("in", "{text}")], scene)
+}
+
+test "--ending tidies a puzzle, and keeps the order and the words of its rules" with scenarios {
+  given = """
+    # From a club night
+    ranks:  3 4 5 6 7 8 9 10 J Q K A 2   # low to high
+
+    hand Ann: K 4 9 4 2
+    override   bomb : set 4+
+    allow single:set 1
+    allow pair: set 2   # no triples
+    hand Bob: A 9 6 6
+
+    """
+  stdout = """
+    ranks: 4 6 9 K A 2
+    override bomb: set 4+
+    allow single: set 1
+    allow pair: set 2
+    hand Ann: 4 4 9 K 2
+    hand Bob: 6 6 9 A
+
+    """
+  with_puzzle(given, () => {
+    expect run_command("--ending in") == CommandResult { stdout }
+  })
+}
+
+test "--ending starts with the mover's hand, and names the play to beat" with scenarios {
+  given = "{sets_rules}hand Ann: 3 3 5 7 7 10 10 K 2\nhand Bob: 4 4 5 8 J J A"
+  stdout = """
+    ranks: 5 7 8 10 J K A 2
+    allow single: set 1
+    allow pair: set 2
+    allow triple: set 3
+    hand Bob: 5 8 J J A
+    hand Ann: 5 10 10 K 2
+    table: pair 7 7
+
+    """
+  with_puzzle(given, () => {
+    expect run_command("--ending in '3 3' '4 4' '7 7'") == CommandResult { stdout }
+  })
+}
+
+test "--ending has no table after a pass, and drops the rank that was on it" with scenarios {
+  given = "{sets_rules}hand Ann: 3 3 5 7 7 10 10 K 2\nhand Bob: 4 4 5 8 J J A"
+  stdout = """
+    ranks: 5 8 10 J K A 2
+    allow single: set 1
+    allow pair: set 2
+    allow triple: set 3
+    hand Ann: 5 10 10 K 2
+    hand Bob: 5 8 J J A
+
+    """
+  with_puzzle(given, () => {
+    expect run_command("--ending in '3 3' '4 4' '7 7' pass") == CommandResult { stdout }
+  })
+}
+
+test "--ending leaves out a cards line that names a rank which has gone" with scenarios {
+  given = "{joker_rules}hand Ann: 3 7 8 9 10 J 2 Joker\nhand Bob: 4 8 8 Q"
+  stdout = """
+    ranks: 7 8 9 10 J Q | Joker
+    allow single: set 1
+    allow pair: set 2
+    allow straight: run 5+
+    override bomb: set 4
+    hand Ann: 7 8 9 10 J Joker
+    hand Bob: 8 8 Q
+
+    """
+  with_puzzle(given, () => {
+    expect run_command("--ending in 3 4 2 pass") == CommandResult { stdout }
+  })
+}
+
+test "--ending reads standard input, and keeps the ranks that are only on the table"
+    with scenarios {
+  given = "{joker_rules}hand Ann: 5 5 5 5 9\nhand Bob: 6 K K\ntable: Joker joker"
+  stdout = """
+    ranks: 5 6 9 K | joker Joker
+    allow single: set 1
+    allow pair: set 2
+    allow straight: run 5+
+    override bomb: set 4
+    override rocket: cards joker Joker
+    hand Ann: 5 5 5 5 9
+    hand Bob: 6 K K
+    table: rocket joker Joker
+
+    """
+  with_puzzle("", () => {
+    expect run_command("--ending -", input: given) == CommandResult { stdout }
+  })
+}
+
+test "--ending keeps each break, and a cards line whose ranks are in different hands"
+    with scenarios {
+  given = "{joker_rules}hand Ann: 4 5 6 7 8 J 2 joker\nhand Bob: 5 6 7 8 9 9 10 Joker"
+  stdout = """
+    ranks: 5 6 7 8 9 10 J | 2 | joker Joker
+    allow single: set 1
+    allow pair: set 2
+    allow straight: run 5+
+    override bomb: set 4
+    override rocket: cards joker Joker
+    hand Ann: J 2 joker
+    hand Bob: 5 9 Joker
+    table: straight 6 7 8 9 10
+
+    """
+  with_puzzle(given, () => {
+    expect run_command("--ending in '4 5 6 7 8' 'straight 6 7 8 9 10'") == CommandResult { stdout }
+  })
+}
+
+// Without the break, Ann would go out at once with 3 4 6.
+test "--ending doesn't turn a loss into a win by closing a gap" with scenarios {
+  stdout = """
+    ranks: 3 4 | 6 9
+    allow single: set 1
+    allow pair: set 2
+    allow straight: run 3+
+    override bomb: set 4
+    hand Ann: 3 4 6
+    hand Bob: 9
+
+    """
+  with_deal("hand Ann: 3 4 6\nhand Bob: 9", () => {
+    expect run_command("--ending in") == CommandResult { stdout }
+    expect run_command("-", input: stdout).stdout.starts_with("Bob wins.\n")
+  })
+}
+
+test "--ending is refused if the moves end the game" with scenarios {
+  (moves, winner) = each(("5 7 K", "Ann"), ("5 7 pass 9", "Bob"))
+  stderr = "empty-hand: {winner} has already won, so there's no ending to print\n"
+  with_puzzle("{sets_rules}hand Ann: 5 K\nhand Bob: 7 9", () => {
+    expect run_command("--ending in {moves}") == CommandResult { exit_code: 2, stderr }
+  })
+}
+
+test "--ending is refused with --best or --proof" with scenarios {
+  options = each("--ending --best", "--proof --ending", "--best --ending --proof")
+  stderr = "empty-hand: --ending can't be given with --best or --proof (see --help)\n"
+  with_puzzle("{sets_rules}hand Ann: 5 K\nhand Bob: 7 9", () => {
+    expect run_command("{options} {each("in", "x")}") == CommandResult { exit_code: 2, stderr }
+  })
+}
+
+test "--ending refuses the same mistakes, and is in the help" with scenarios {
+  with_deal("hand Ann: 5\nhand Bob: 7 9", () => {
+    arguments = each("in pass", "in K", "in 5 7", "x", "-")
+    expect run_command("--ending {arguments}") == run_command(arguments)
+    expect run_command(arguments).exit_code == 2
+    expect run_command("--help").stdout.contains("--ending")
+  })
+}

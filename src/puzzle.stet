@@ -6,7 +6,10 @@ import ./notation { Mistake }
 import ./rules { Form, Play, Rules, Shape }
 
 // The first of the players is the one to move.
-pub data Puzzle { rules: Rules, players: [Text; 2], start: Position }
+pub data Puzzle { rules: Rules, definitions: List<Definition>, players: [Text; 2], start: Position }
+
+// An `allow` or `override` line, in the puzzle's own words.
+pub data Definition { name: Text, overrides: Bool, words: List<Text> }
 
 type Hand { player: Text, held: Cards }
   claim cards.is_packed(@held)
@@ -14,7 +17,12 @@ type Hand { player: Text, held: Cards }
 // The play on the table is read last, since its combination may be defined below it.
 type TableLine { number: Int, text: Text }
 
-type Draft { rules: Rules, hands: List<Hand> = [], table_line: TableLine? = none }
+type Draft {
+  rules: Rules,
+  definitions: List<Definition> = [],
+  hands: List<Hand> = [],
+  table_line: TableLine? = none,
+}
   claim has_rising_tiers(@rules.shapes)
 
 // A shape that overrides is in a tier above all that came before it.
@@ -70,7 +78,12 @@ pub fn parse(text: Str) -> Puzzle {
     }
   }
 
-  Puzzle { rules: draft.rules, players: [first.player, second.player], start }
+  Puzzle {
+    rules: draft.rules,
+    definitions: draft.definitions,
+    players: [first.player, second.player],
+    start,
+  }
 }
 
 // Moves the start of the puzzle on by one turn.
@@ -200,6 +213,8 @@ fn Draft.add_combination(edit self, name: Str, words: [Str], overrides: Bool) {
 
     @rules.shapes.push(Shape.new(name, form, if overrides { @rules.shapes.size + 1 } else { 0 }))
   }
+
+  @definitions.push(Definition { name, overrides, words: words.map(word => "{word}") })
 }
 
 spec fn is_next_size(smaller: Form, larger: Form) -> Bool {

@@ -1,0 +1,33 @@
+// A puzzle's position, written as a puzzle of its own, without the ranks that have gone.
+import ./ladder { Ladder }
+import ./notation { Mistake, cards_text, move_text }
+import ./puzzle { Definition, Puzzle }
+
+pub fn text(puzzle: Puzzle) -> Text {
+  Puzzle { rules, definitions, players, start } = puzzle
+  if start.is_over() {
+    fail Mistake { message: "{players[1]} has already won, so there's no ending to print" }
+  }
+
+  ladder = Ladder.new(rules, start)
+  rank_names = ladder.ranks.map(rank => rules.rank_names[rank])
+  var lines = "ranks: {ladder.text(rules)}\n"
+  for definition in definitions {
+    if not names_other_ranks(definition, rank_names) { lines.add(definition_line(definition)) }
+  }
+
+  lines.add("hand {players[0]}: {cards_text(rules, start.mover)}\n")
+  lines.add("hand {players[1]}: {cards_text(rules, start.waiter)}\n")
+  if start.on_table is some(play) { lines.add("table: {move_text(rules, :play(play))}\n") }
+  lines
+}
+
+// Only a `cards` line names ranks. The numbers in a set or a run are sizes.
+fn names_other_ranks(definition: Definition, rank_names: [Text]) -> Bool {
+  definition.words[0] == "cards" and not definition.words[1..].all(word => rank_names.has(word))
+}
+
+fn definition_line(definition: Definition) -> Text {
+  keyword = if definition.overrides { "override" } else { "allow" }
+  "{keyword} {definition.name}: {definition.words.join(" ")}\n"
+}
