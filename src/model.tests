@@ -255,6 +255,15 @@ fn line_text(first: Kind, last: Kind) -> Text {
   "{if first.overrides { "override" } else { "allow" }} line{first.line}: {form}\n"
 }
 
+pub fn Game.rules_text(self) -> Text {
+  var text = ""
+  for sizes in @kinds.chunks_by(kind => kind.line) {
+    text.add(line_text(sizes[0], sizes[sizes.size - 1]))
+  }
+
+  text
+}
+
 // Writes the puzzle out and has the program read it, so every drawn test tries the reader too.
 pub fn Game.puzzle(self, start: State) -> Puzzle {
   var text = "ranks:"
@@ -262,11 +271,7 @@ pub fn Game.puzzle(self, start: State) -> Puzzle {
     text.add(if @breaks.has(rank) { " {rank} |" } else { " {rank}" })
   }
 
-  text.add("\n")
-  for sizes in @kinds.chunks_by(kind => kind.line) {
-    text.add(line_text(sizes[0], sizes[sizes.size - 1]))
-  }
-
+  text.add("\n{@rules_text()}")
   text.add("hand Ann: {ranks_text(start.mover)}\nhand Bob: {ranks_text(start.waiter)}\n")
   if start.last is some(laid) { text.add("table: {@laid_text(laid)}\n") }
   puzzle.parse(text) catch e { panic("{e.message}, in {text}") }

@@ -112,6 +112,23 @@ END
 expect_exit 0 timeout 100 "$PROGRAM" in
 expect_text out 'Bob wins.'
 
+# An ending can be piped back in, and has the same solution.
+expect_exit 0 "$PROGRAM" --best "$puzzles/patience.txt" 8 Q
+mv out expected
+"$PROGRAM" --ending "$puzzles/patience.txt" 8 Q | "$PROGRAM" --best - | diff expected -
+
+# Nothing is solved, so the fullest hands with every kind of run are printed at once.
+{
+  echo "ranks: $ranks"
+  echo 'allow sets: set 1+'
+  for size in 1 2 3 4 5 6 7; do echo "allow run$size: run 2+ of $size"; done
+  printf 'hand Ann: %s\nhand Bob: %s\n' "$hand" "$hand"
+} > in
+expect_exit 0 timeout 50 "$PROGRAM" --ending in "$ranks"
+expect_text out "table: run1 $ranks"
+mv out expected
+"$PROGRAM" --ending expected | diff expected -
+
 expect_exit 2 "$PROGRAM" missing
 expect_text err 'no such file or folder'
 
