@@ -4,6 +4,8 @@ import ./notation { Mistake, cards_text, move_text }
 import ./puzzle { Definition, Puzzle }
 
 pub fn text(puzzle: Puzzle) -> Text {
+  claim fails == puzzle.start.is_over()
+
   Puzzle { rules, definitions, players, start } = puzzle
   if start.is_over() {
     fail Mistake { message: "{players[1]} has already won, so there's no ending to print" }

@@ -1,0 +1,137 @@
+// Why a hand has the same runs on the ladder as it had before.
+part of ladder
+
+spec fn is_renumbered(moved: Cards, hand: Cards, ranks: [Rank]) -> Bool {
+  every place in 0..16 {
+    cards.count(moved, place)
+      == if place < ranks.size { cards.count(hand, ranks[place]) } else { 0 }
+  }
+}
+
+spec fn was_joined(joins: Ranks, ranks: [Rank], place: Int) -> Bool {
+  0 <= place < ranks.size - 1
+    and ranks[place + 1] == ranks[place] + 1
+    and cards.has(joins, ranks[place])
+}
+
+spec fn are_old_joins(kept: Ranks, joins: Ranks, ranks: [Rank]) -> Bool {
+  every place in 0..16 { cards.has(kept, place) == was_joined(joins, ranks, place) }
+}
+
+spec fn are_same_runs(rules: Rules, hand: Cards, joins: Ranks, other_joins: Ranks) -> Bool {
+  every shape in rules.shapes {
+    if shape.form is :run(copies, length) {
+      every start in 0..16 {
+        cards.is_run(hand, joins, copies, length, start)
+          == cards.is_run(hand, other_joins, copies, length, start)
+      }
+    }
+  }
+}
+
+spec fn has_all_ranks(ranks: [Rank], hand: Cards) -> Bool {
+  every rank in 0..16 {
+    if cards.count(hand, rank) > 0 { ranks.has(rank) }
+  }
+}
+
+proof fn adds_one_rank(ranks: Ranks, added: Rank) {
+  claim every rank in 0..16 {
+    cards.has(ranks | cards.one_rank(added), rank) == (cards.has(ranks, rank) or rank == added)
+  } by bits
+}
+
+proof fn sets_one_count(hand: Cards, place: Rank, copies: Int) {
+  require 0 <= copies <= 7, cards.count(hand, place) == 0
+  claim every rank in 0..16 {
+    cards.count(hand | (u64(copies) << (4 * place)), rank)
+      == if rank == place { copies } else { cards.count(hand, rank) }
+  } by bits
+}
+
+// A run is its lowest rank, joined to a shorter run. That's so both on the ladder and off it.
+proof fn old_joins_keep_run(
+  ladder: Ladder,
+  joins: Ranks,
+  hand: Cards,
+  copies: Copies,
+  length: RunLength,
+  place: Size,
+) {
+  require is_rising(ladder.ranks),
+    has_all_ranks(ladder.ranks, hand),
+    are_old_joins(ladder.joins, joins, ladder.ranks),
+    place < ladder.ranks.size
+  claim ladder.has_run(hand, copies, length, place)
+    == cards.is_run(hand, joins, copies, length, ladder.ranks[place])
+  decreases length
+
+  if length > 1 {
+    rank = ladder.ranks[place]
+    prove ladder.has_run(hand, copies, length, place)
+      == (cards.count(hand, rank) >= copies
+        and cards.has(ladder.joins, place)
+        and ladder.has_run(hand, copies, length - 1, place + 1))
+    prove cards.is_run(hand, joins, copies, length, rank)
+      == (cards.count(hand, rank) >= copies
+        and cards.has(joins, rank)
+        and cards.is_run(hand, joins, copies, length - 1, rank + 1))
+    prove if cards.is_run(hand, joins, copies, length, rank) { ladder.ranks.has(rank + 1) }
+    prove if cards.is_run(hand, joins, copies, length, rank) {
+      was_joined(joins, ladder.ranks, place)
+    }
+
+    if place + 1 < ladder.ranks.size {
+      old_joins_keep_run(ladder, joins, hand, copies, length - 1, place + 1)
+    }
+  }
+}
+
+proof fn old_joins_keep_runs(ladder: Ladder, rules: Rules, hand: Cards) {
+  require is_rising(ladder.ranks),
+    has_all_ranks(ladder.ranks, hand),
+    are_old_joins(ladder.joins, rules.joins, ladder.ranks)
+  claim ladder.keeps_runs(rules, hand)
+
+  prove every copies in 1..8 {
+    every length in 1..17 {
+      every place in 0..ladder.ranks.size {
+        ladder.has_run(hand, copies, length, place)
+          == cards.is_run(hand, rules.joins, copies, length, ladder.ranks[place])
+      }
+    }
+  } by {
+    old_joins_keep_run(ladder, rules.joins, hand, copies, length, place)
+  }
+}
+
+// A run on the ladder is a run of the renumbered hand.
+proof fn runs_are_renumbered(ladder: Ladder, hand: Cards, moved: Cards) {
+  require ladder.ranks.size <= 16, is_renumbered(moved, hand, ladder.ranks)
+  claim every copies in 1..8 {
+    every length in 1..17 {
+      every place in 0..16 {
+        ladder.has_run(hand, copies, length, place)
+          == cards.is_run(moved, ladder.joins, copies, length, place)
+      }
+    }
+  }
+}
+
+proof fn closing_keeps_runs(
+  ranks: List<Rank>,
+  joins: Ranks,
+  closed: Ranks,
+  rules: Rules,
+  hand: Cards,
+  moved: Cards,
+) {
+  require ranks.size <= 16,
+    is_renumbered(moved, hand, ranks),
+    are_same_runs(rules, moved, joins, closed),
+    Ladder { ranks, joins }.keeps_runs(rules, hand)
+  claim Ladder { ranks, joins: closed }.keeps_runs(rules, hand)
+
+  runs_are_renumbered(Ladder { ranks, joins }, hand, moved)
+  runs_are_renumbered(Ladder { ranks, joins: closed }, hand, moved)
+}
