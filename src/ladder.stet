@@ -63,14 +63,15 @@ pub fn Ladder.new(rules: Rules, position: Position) -> Ladder {
   ranks = ranks_in_play(rules, position)
   (mover, waiter) = (renumbered(position.mover, ranks), renumbered(position.waiter, ranks))
   var joins = old_joins(rules.joins, ranks)
-
-  // Closing a gap could make a run out of cards that weren't neighbors. Such a gap becomes a break.
   proof old_joins_keep_runs(Ladder { ranks, joins }, rules, position.mover)
   proof old_joins_keep_runs(Ladder { ranks, joins }, rules, position.waiter)
+
+  // Closing a gap could make a run out of cards that weren't neighbors. Such a gap becomes a break.
   for place in 1..ranks.size {
-    invariant Ladder { ranks, joins }.keeps_breaks(rules)
+    // Each gap starts as a break, which keeps the runs, and is only closed if they're still kept.
     invariant Ladder { ranks, joins }.keeps_runs(rules, position.mover)
-    invariant Ladder { ranks, joins }.keeps_runs(rules, position.waiter)
+      and Ladder { ranks, joins }.keeps_runs(rules, position.waiter)
+    invariant Ladder { ranks, joins }.keeps_breaks(rules)
 
     closed = joins | cards.one_rank(place - 1)
     if is_unbroken(rules.joins, ranks[place - 1], ranks[place])
@@ -93,16 +94,10 @@ fn ranks_in_play(rules: Rules, position: Position) -> List<Rank> {
   laid = if position.on_table is some(play) { rules.cards_of(play) } else { 0 }
   var ranks = List<Rank>()
   for rank in 0..cards.max_ranks {
-    invariant ranks.size <= rank and is_rising(ranks)
     invariant every kept in ranks { kept < rank }
-    invariant every other in 0..rank { ranks.has(other) == is_in_play(rules, position, other) }
 
-    if cards.count(position.mover, rank)
-          + cards.count(position.waiter, rank)
-          + cards.count(laid, rank)
-        > 0 {
-      ranks.push(rank)
-    }
+    held = cards.count(position.mover, rank) + cards.count(position.waiter, rank)
+    if held > 0 or cards.count(laid, rank) > 0 { ranks.push(rank) }
   }
 
   ranks
@@ -133,10 +128,6 @@ fn old_joins(joins: Ranks, ranks: [Rank]) -> Ranks {
 
   var kept: Ranks = 0
   for place in 1..ranks.size {
-    invariant every other in 0..16 {
-      cards.has(kept, other) == (other + 1 < place and was_joined(joins, ranks, other))
-    }
-
     proof adds_one_rank(kept, place - 1)
     lower = ranks[place - 1]
     if ranks[place] == lower + 1 and cards.has(joins, lower) { kept |= cards.one_rank(place - 1) }

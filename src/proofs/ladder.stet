@@ -68,18 +68,11 @@ proof fn old_joins_keep_run(
 
   if length > 1 {
     rank = ladder.ranks[place]
-    prove ladder.has_run(hand, copies, length, place)
-      == (cards.count(hand, rank) >= copies
-        and cards.has(ladder.joins, place)
-        and ladder.has_run(hand, copies, length - 1, place + 1))
     prove cards.is_run(hand, joins, copies, length, rank)
       == (cards.count(hand, rank) >= copies
         and cards.has(joins, rank)
         and cards.is_run(hand, joins, copies, length - 1, rank + 1))
     prove if cards.is_run(hand, joins, copies, length, rank) { ladder.ranks.has(rank + 1) }
-    prove if cards.is_run(hand, joins, copies, length, rank) {
-      was_joined(joins, ladder.ranks, place)
-    }
 
     if place + 1 < ladder.ranks.size {
       old_joins_keep_run(ladder, joins, hand, copies, length - 1, place + 1)
