@@ -389,6 +389,55 @@ test "a puzzle that can't be read exits with 2" with scenarios {
   })
 }
 
+test "a # in a word is refused, whatever the option" with scenarios {
+  (input, message) = each(
+    (
+      "ranks: D E F# G A B\nallow single: set 1\nhand Ann: F# D D\nhand Bob: E F#\n",
+      "line 1: 'F#'",
+    ),
+    ("ranks: 3 4 5 6\nallow single: set 1\nhand Ann: 3#4 5\nhand Bob: 6\n", "line 3: '3#4'"),
+    (
+      "# Pairs are allowed.\nranks: 3 4 5 6\nallow single: set 1\nallow pair: set 2# pairs\n"
+        + "hand Ann: 3 3 5\nhand Bob: 4 6\n",
+      "line 4: '2#'",
+    ),
+  )
+  command = each("-", "--best -", "--proof -", "--ending -")
+  stderr = "empty-hand: {message} has a # in it, but a comment needs a space before its #\n"
+  with_deal("", () => {
+    expect run_command(command, input: input) == CommandResult { exit_code: 2, stderr }
+  })
+}
+
+test "a comment starts a line or follows white space, and may contain anything" with scenarios {
+  input = """
+    #In the key of F# minor
+    ranks: D E Fs G A B #F# is written Fs
+      # a#b
+    allow single: set 1\t#one card
+    hand Ann: Fs D D ## three cards
+    hand Bob: E Fs #
+
+    """
+  stdout = """
+    Bob wins.
+
+    Answers to Ann:
+      single D -> single Fs
+      single Fs -> pass
+
+    One way to the end:
+      Ann: single D
+      Bob: single Fs
+      Ann: pass
+      Bob: single E (out)
+
+    """
+  with_deal("", () => {
+    expect run_command("-", input: input) == CommandResult { stdout }
+  })
+}
+
 test "a reader that goes away ends the tool with 141" with scenarios {
   with_deal("hand Ann: 3\nhand Bob: 4", () => {
     process = start_command("in")
