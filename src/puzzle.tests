@@ -20,6 +20,11 @@ fn refusal(text: Str) -> Text {
   "accepted"
 }
 
+fn reading(text: Str) -> (Puzzle?, Text) {
+  puzzle = parse(text) catch e { return (none, e.message) }
+  (puzzle, "accepted")
+}
+
 test "every part of the format is read" {
   puzzle = parse(every_part)
   expect puzzle.players == ["Ann", "Bob"]
@@ -40,6 +45,31 @@ test "every part of the format is read" {
 
 test "a file from Windows is read" {
   expect parse("\u{feff}" + every_part.replace("\n", "\r\n")).start == parse(every_part).start
+}
+
+// Puts a # at each place of each line, with some text after it.
+test "a comment takes whole words, and a # in a word is refused" (seed: u64) {
+  var rng = random.new(seed), added = "#"
+  for _ in 0..rng.below(4) { added.add(["#", " ", "\t", "3", ":", "é"][rng.below(6)]) }
+  space = [" ", "\t", "  ", "\u{c}"][rng.below(4)]
+  lines = every_part.lines().map(line => line.cut('#').0.replace(" ", space))
+  for index, line in lines {
+    for place in 0..=line.size {
+      (before, after) = (line[..place], "{added}{line[place..]}")
+      var marked = copy lines, cut_short = copy lines
+      (marked[index], cut_short[index]) = ("{before}{after}", before)
+      if before == before.trim_end() and before.words().list().last() is some(start) {
+        word = "{start}{after.words().list()[0]}"
+        expect refusal(marked.join("\n")).starts_with("line {index + 1}: '{word}' has a # in it")
+      } else {
+        expect reading(marked.join("\n")) == reading(cut_short.join("\n"))
+      }
+    }
+  }
+}
+
+test "a comment may be indented with any kind of blank" {
+  expect parse("\u{a0}\u{3000}# a#b\n{every_part}") == parse(every_part)
 }
 
 test "a mistake in a line is reported with its number" {
