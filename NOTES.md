@@ -21,6 +21,7 @@
 9. The best play is legal, and its winner takes exactly the announced number of turns.
 10. Whatever `--ending` prints is accepted as a puzzle. Its hands, its player to move and its play on
     the table are just those that the moves leave.
+11. No part of a word is ever dropped as a comment.
 
 ## Other rules
 - A full ending has up to 20 cards a hand. "In moments" is promised for the usual report, in games
@@ -33,6 +34,8 @@
   an override can.
 - Ranks, combinations and `pass` can't share a name. A name can't contain `#`, and a combination's or
   a player's can't contain `:`.
+- Only ASCII white space ends a word, so a `#` after a word and a no-break space is in that word, and
+  is refused. A line that has only a comment may be indented with any kind of blank.
 - An override can be led.
 - There's no deck, so the hands and the table aren't checked against one. A hand can't start empty.
 - Only one winning play is followed up: one that goes out if there is one. Otherwise, without

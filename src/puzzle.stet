@@ -61,7 +61,7 @@ pub fn parse(text: Str) -> Puzzle {
 
   var draft = Draft { rules: Rules { rank_names: [], joins: 0, shapes: [] } }
   for index, line in text.trim_prefix("\u{feff}").lines() {
-    (content, _) = line.cut('#')
+    content = without_comment(line) catch e { fail on_line(index + 1, e) }
     if content.is_blank() { continue }
     draft.add_line(index + 1, content) catch e { fail on_line(index + 1, e) }
   }
@@ -84,6 +84,21 @@ pub fn parse(text: Str) -> Puzzle {
     players: [first.player, second.player],
     start,
   }
+}
+
+// A # starts a comment at the start of a line or after white space. In a word, it's a mistake.
+fn without_comment(line: Str) -> Str {
+  // A line is only cut at a #, and never inside a word.
+  claim if succeeds and result != line {
+    line.starts_with(result)
+      and line[result.size] == '#'
+      and (result.is_blank() or line[result.size - 1].is_space())
+  }
+
+  (content, some(_)) = line.cut('#') else return line
+  if content.is_blank() or content[content.size - 1].is_space() { return content }
+  word = line.words().first_where(word => word.has('#')) else panic("the # isn't in a word")
+  fail Mistake { message: "'{word}' has a # in it, but a comment needs a space before its #" }
 }
 
 // Moves the start of the puzzle on by one turn.
