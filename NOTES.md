@@ -1,10 +1,7 @@
 # Notes
 
 ## Open questions about the spec
-- **May `--ending` add a `|`?** Its ticket only keeps those that the puzzle had. But with `run 3+` and
-  no 5 left, `ranks: 3 4 6` would make a straight of the hand `3 4 6`, which breaks rule 4 and can
-  change the winner. So on just such deals it adds one, as in `ranks: 3 4 | 6`. The other way would be
-  to keep the 5 in the line.
+None.
 
 ## Rules that must always hold
 1. Every play uses cards that its player really holds.
