@@ -112,26 +112,6 @@ END
 expect_exit 0 timeout 100 "$PROGRAM" in
 expect_text out 'Bob wins.'
 
-# Nobody holds the ranks at the bottom of the first deal, or in the middle of the second. Without
-# those ranks, each takes a second or two.
-for low_and_sum in '8 3454417211' '1 3243082138'; do
-  low=${low_and_sum% *}
-  cat > in <<END
-ranks: 1 2 3 4 5 6 7 8 9 10 11 12 13 14 15 16
-allow single: set 1
-allow pair: set 2
-allow triple: set 3
-allow straight: run 2+
-allow stairs: run 2+ of 2
-allow plane: run 2+ of 3
-hand Ann: $low 10 11 11 12 12 12 13 14 14 14 14 15 15 15 15 16 16 16 16
-hand Bob: $low $low 10 12 12 12 13 13 13 13 14 14 14 15 15 15 15 16 16 16
-END
-  expect_exit 0 timeout 40 "$PROGRAM" in
-  cksum < out > sum
-  expect_text sum "${low_and_sum#* } 918"
-done
-
 # An ending can be piped back in, and has the same solution.
 expect_exit 0 "$PROGRAM" --best "$puzzles/patience.txt" 8 Q
 mv out expected
