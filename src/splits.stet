@@ -97,7 +97,7 @@ pub type Splitter {
   claim @bonds.rules == @catalog.rules
 
 pub fn Splitter.new(rules: Rules, cache_size: Size) -> Splitter {
-  require cache_size.is_power_of_two()
+  require cache_size > 0
   claim result.catalog.rules == rules
 
   catalog = Catalog.new(rules)
@@ -118,7 +118,8 @@ inline fn Splitter.singles_in(self, hand: Cards) -> Cards {
 
 // Returns where the splits of a hand's bonded cards are in the cache, until the next call.
 pub inline fn Splitter.find(edit self, bonded: Cards) -> Size {
-  place = Int(((bonded *% 0x9e37_79b9_7f4a_7c15) >> 40) & u64(@cache.size - 1))
+  // Only the product's top bits depend on every rank.
+  place = Int((bonded *% 0x9e37_79b9_7f4a_7c15).mul_high(u64(@cache.size)))
   if @cache[place].bonded != bonded { @fill(place, bonded) }
   place
 }
