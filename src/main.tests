@@ -103,6 +103,135 @@ test "four high pairs don't make a losing lead win" with scenarios {
   })
 }
 
+test "three cards beat 56 at once" with scenarios {
+  many = "a a a a a a a b b b b b b b c c c c d d d d d d e e e e "
+    + "e e f f f f f g g g g g g g h h h h h h i i i i i j j j"
+  input = """
+    ranks: a | b c d e f g h i j
+    override n0: cards e
+    allow s3: set 3
+    allow r1: run 3+ of 1
+    allow r3: run 4+ of 3
+    allow n1: cards i
+    allow single: set 1
+    allow s5: set 5
+    allow s2: set 2
+    allow s4: set 4
+    hand Ann: c e g
+    hand Bob: {many}
+    """
+  stdout = """
+    Ann wins.
+
+    Winning plays:
+      single c
+      single g
+
+    Answers to Bob, after single c:
+      n0 e -> pass
+      single d -> single g
+      single e -> single g
+      single f -> single g
+      single g -> n0 e
+      single h -> n0 e
+      single i -> n0 e
+      single j -> n0 e
+      pass -> single g
+
+    One way to the end:
+      Ann: single c
+      Bob: single d
+      Ann: single g
+      Bob: single h
+      Ann: n0 e (out)
+
+    """
+  with_deal("", () => {
+    expect run_command("-", input: input) == CommandResult { stdout }
+  })
+}
+
+test "45 cards beat four at once" with scenarios {
+  many =
+    "a a b b c c c c d d d d e e f g g g h h h i " + "i i i i i i j j j j k k k k l l l l m m m m m"
+  input = """
+    ranks: a b c d e f g h i j k l m
+    allow r1: run 2-3 of 1
+    override n0: cards h
+    allow r3: run 3+ of 3
+    allow r2: run 2 of 2
+    allow single: set 1
+    allow s3: set 3
+    allow s5: set 5
+    hand Ann: g g h j
+    hand Bob: {many}
+    """
+  stdout = """
+    Bob wins.
+
+    Answers to Ann:
+      r1 g h -> r1 h i
+      n0 h -> pass
+      single g -> single j
+      single h -> single i
+      single j -> single k
+
+    One way to the end:
+      Ann: r1 g h
+      Bob: r1 h i
+      Ann: pass
+      Bob: r1 c d e
+      Ann: pass
+      Bob: r1 a b
+      Ann: pass
+      Bob: r1 a b
+      Ann: pass
+      Bob: r1 c d
+      Ann: pass
+      Bob: r1 c d
+      Ann: pass
+      Bob: r1 c d
+      Ann: pass
+      Bob: r1 e f
+      Ann: pass
+      Bob: r1 g h
+      Ann: pass
+      Bob: r1 g h
+      Ann: pass
+      Bob: r1 i j
+      Ann: pass
+      Bob: r1 i j
+      Ann: pass
+      Bob: r1 i j
+      Ann: pass
+      Bob: r1 i j
+      Ann: pass
+      Bob: r1 k l
+      Ann: pass
+      Bob: r1 k l
+      Ann: pass
+      Bob: r1 k l
+      Ann: pass
+      Bob: r1 k l
+      Ann: pass
+      Bob: single g
+      Ann: single j
+      Bob: single m
+      Ann: pass
+      Bob: single i
+      Ann: pass
+      Bob: single i
+      Ann: pass
+      Bob: single m
+      Ann: pass
+      Bob: s3 m m m (out)
+
+    """
+  with_deal("", () => {
+    expect run_command("-", input: input) == CommandResult { stdout }
+  })
+}
+
 test "--proof prints every position that the loser can face" with scenarios {
   stdout = """
     Ann wins.
