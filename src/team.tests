@@ -1,4 +1,6 @@
 import random
+import ./chooser { Chooser }
+import ./game { Move }
 import ./model { State }
 import ./puzzle
 
@@ -43,4 +45,52 @@ test "four cards beat 35 at once" {
   var team = Team.new(given.rules, Setup { searches: each(1, 4) })
   expect not team.mover_wins(given.start)
   expect team.seats.all(seat => seat.search.searched < 50_000)
+}
+
+// A search with none of the tuning. It stops at the chooser's sure wins, tries the other moves in
+// the chooser's order, and remembers each position exactly as it is.
+type Untuned { chooser: Chooser, known: Map<Position, Bool> = Map(), visits: Int = 0 }
+
+type TooLong {}
+
+fn Untuned.mover_wins(edit self, position: Position) -> Bool {
+  @visits += 1
+  if @visits > 500 { fail TooLong {} }
+  if @known.get(position) is some(wins) { return wins }
+
+  moves = position.moves(@chooser.rules)
+  var wins = @chooser.sure_win(position, moves) is not none
+  var tried = List<Move>()
+  if not wins {
+    last = @chooser.searched_win(position, moves, move => {
+      tried.push(move)
+      false
+    })
+
+    tried.push(last)
+  }
+
+  for move in tried {
+    wins = wins or not @mover_wins(position.after(@chooser.rules, move))
+  }
+
+  @known[position] = wins
+  wins
+}
+
+test "a lopsided deal that an untuned search solves at once takes a team no longer" (seed: u64) {
+  set_time_limit(120s)
+  var rng = random.new(seed)
+  invented = model.invent_with(edit rng, rng.between(9, 16), has_many_runs: false)
+  var untuned = Untuned { chooser: Chooser.new(invented.rules()) }
+  (many, few) = (rng.between(21, 60), rng.between(2, 6))
+  (mover, waiter) = if rng.chance(0.5) { (many, few) } else { (few, many) }
+  position = invented.deal_exactly(edit rng, mover, waiter).position()
+  mover_wins = untuned.mover_wins(position) catch _ { return }
+
+  var team = Team.new(invented.rules(), Setup { searches: rng.between(1, 4), first_round: 4 })
+  expect team.mover_wins(position) == mover_wins
+
+  // A round is always played to its end.
+  for seat in team.seats { expect seat.search.searched <= 2 * untuned.visits + 12 }
 }
