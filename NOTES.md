@@ -24,6 +24,8 @@ None.
 - A full ending has up to 20 cards a hand. "In moments" is promised for the usual report, in games
   like the three in README.md's speed table. With 12 cards a hand in those games, `--best` takes a few
   seconds at most. Other deals may take longer, and there's no time limit.
+- A few cards against very many take under a second if a short search, in the report's own order of
+  moves, would find the win. Other lopsided deals may be slow.
 - A deal takes about as long wherever its cards lie in the 16 ranks.
 - There are no suits, wild cards or kickers, and a puzzle can't change the rule for passing.
 - Cards that make two combinations count as whichever their player names. A move or a `table:` line

@@ -34,8 +34,8 @@ pub inline fn Chooser.sure_win(self, position: Position, moves: [Move]) -> Move?
   moves.first_where(move => @margin(position, move, opponent) >= 0)
 }
 
-// Returns the first move that `wins`, trying those with the highest promise first. The mover has to
-// have a win, so the last is never asked about.
+// Returns the first move that `wins`, trying them `in_order`. The mover has to have a win, so the
+// last is never asked about.
 pub fn Chooser.searched_win(
   self,
   position: Position,
@@ -44,13 +44,26 @@ pub fn Chooser.searched_win(
 ) -> Move {
   claim moves.has(result)
 
+  ordered = @in_order(position, moves)
+  for index, move in ordered {
+    if index == ordered.size - 1 or wins(move) { return move }
+  }
+
+  panic("a won position has no moves")
+}
+
+// Puts the moves with the highest promise first.
+pub fn Chooser.in_order(self, position: Position, moves: [Move]) -> List<Move> {
+  claim every move in result { moves.has(move) }
+
   opponent = @tempo.opponent(position.waiter)
   var untried = moves.map(move => (move, @promise(position, move, opponent)))
-  loop {
-    best = untried.find_max_by(each => each.1) else panic("a won position has no moves")
-    (move, _) = untried.swap_remove(best)
-    if untried.is_empty() or wins(move) { return move }
+  var ordered = List<Move>()
+  while untried.find_max_by(each => each.1) is some(best) {
+    ordered.push(untried.swap_remove(best).0)
   }
+
+  ordered
 }
 
 // Returns the move that comes closest to winning, or none if the game is over.

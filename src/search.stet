@@ -76,6 +76,7 @@ data Frame {
 
 pub type Search {
   number: Size,
+  is_scout: Bool = false,
   details: List<MoveDetails>,
   splitter: Splitter,
   plans: Plans,
@@ -162,6 +163,14 @@ pub fn Search.new(rules: Rules, number: Size) -> Search {
   }
 }
 
+// A scout stops at the chooser's sure wins, and tries moves in the chooser's order. It shares what
+// it solves, but doesn't make way for the other searches, and they don't for it.
+pub fn Search.scout(rules: Rules) -> Search {
+  claim result.plays_by(rules)
+
+  Search { ..Search.new(rules, 0), is_scout: true }
+}
+
 // Works on the board's goals, until they're all solved or it has opened that many positions.
 pub simd fn Search.advance(edit self, board: Board, budget: Int) {
   stop = @searched + budget
@@ -194,6 +203,7 @@ pub simd fn Search.advance(edit self, board: Board, budget: Int) {
 pub fn Search.post(edit self, edit board: Board) {
   for verdict in @verdicts { board.goals[verdict.goal].mover_wins = verdict.mover_wins }
   @verdicts.clear()
+  if @is_scout { return }
   if not @frames.is_empty() { board.goals[@goal].searches += 1 }
   for frame in @frames { board.sign(@candidates[frame.cause].essence, @number) }
 }
@@ -229,7 +239,7 @@ inline fn Search.catch_up(edit self, board: Board) {
 }
 
 inline fn Search.is_taken(self, board: Board, candidate: Size) -> Bool {
-  board.has_others(@candidates[candidate].essence, @number)
+  not @is_scout and board.has_others(@candidates[candidate].essence, @number)
 }
 
 fn Search.delay_taken_choices(edit self, board: Board) {
@@ -298,7 +308,7 @@ inline fn Search.open(edit self, board: Board, hand: Cards, cause: Size) -> Bool
 
   // The plans and the judge know too little about a very large hand, so the chooser helps.
   is_large = matching.total(hand) > splits.most_cards_tried
-  if is_large and @has_sure_win(@position_at(hand, cause)) { return true }
+  if (is_large or @is_scout) and @has_sure_win(@position_at(hand, cause)) { return true }
 
   first = @candidate_count
   end = @write_candidates(board, hand, next, matchup, proof_only(waiter.hand))
@@ -325,7 +335,12 @@ inline fn Search.open(edit self, board: Board, hand: Cards, cause: Size) -> Bool
     @choices.push(Choice { promise, candidate: index })
   }
 
-  if is_large { @weigh_large_hand(@position_at(hand, cause)) }
+  if @is_scout {
+    @follow_chooser(@position_at(hand, cause))
+  } else if is_large {
+    @weigh_large_hand(@position_at(hand, cause))
+  }
+
   false
 }
 
@@ -343,6 +358,14 @@ fn Search.weigh_large_hand(edit self, position: Position) {
   for index in @top().first_choice..@choices.size {
     move = batch.move_of(@candidates[@choices[index].candidate].move)
     @choices[index].promise = @chooser.promise(position, move, opponent)
+  }
+}
+
+fn Search.follow_chooser(edit self, position: Position) {
+  ordered = @chooser.in_order(position, position.moves(@chooser.rules))
+  for index in @top().first_choice..@choices.size {
+    move = batch.move_of(@candidates[@choices[index].candidate].move)
+    @choices[index].promise = -(ordered.find(move) else panic("a choice isn't a legal move"))
   }
 }
 

@@ -2,8 +2,13 @@
 //
 // They work in rounds. During a round each has the same board to read, and after it they add what
 // they've found, and where they've got to.
+//
+// The judge's guesses are tuned for full endings. With a few cards against many, one bad guess can
+// take minutes to refute, and the chooser's often do better, though not always. So there a scout,
+// which follows the chooser, works beside the other searches.
 import ./board { Board, Goal }
 import ./game { Position }
+import ./matching
 import ./rules { Rules }
 import ./search { Search }
 
@@ -11,12 +16,19 @@ import ./search { Search }
 // ones spend less time between rounds.
 const longest_round = 40
 
+// A scout slows the rounds down, and its wins mostly come early, so it leaves after this many.
+const scout_rounds = 200
+
+// A full ending has up to this many cards a hand.
+const full_hand = 20
+
 // The default memo takes about 340 MB when it's full.
 pub data Setup { searches: Size = 1, memo_slots: Size = 1 << 23, first_round: Size = 120 }
 
 // The padding keeps two cores from writing to the same cache line.
 pub type Seat { pub search: Search, padding: [u8; 256] = [0; 256] }
 
+// If a scout has been needed, it has the last seat.
 pub type Team { rules: Rules, first_round: Size, board: Board, pub readonly seats: List<Seat> }
 
 pub fn Team.new(rules: Rules, setup: Setup) -> Team {
@@ -37,10 +49,11 @@ pub fn Team.movers_win(edit self, positions: [Position]) -> List<Bool> {
   // Most questions are too easy to be worth waking the others for.
   @seats[0].search.advance(@board, @first_round)
   @seats[0].search.post(edit @board)
-  var length = 1
+  needs_scout = positions.any(position => is_lopsided(position))
+  var round = 1
   while @board.goals.any(goal => goal.mover_wins is none) {
-    length = min(length + 1, longest_round)
-    @play_round(length * @first_round)
+    round += 1
+    @play_round(min(round, longest_round) * @first_round, needs_scout and round <= scout_rounds)
   }
 
   for edit seat in @seats { seat.search.stop() }
@@ -48,13 +61,22 @@ pub fn Team.movers_win(edit self, positions: [Position]) -> List<Bool> {
   @board.goals.map(goal => goal.mover_wins else panic("the rounds ended with a goal unsolved"))
 }
 
-fn Team.play_round(edit self, budget: Int) {
+fn is_lopsided(position: Position) -> Bool {
+  (mover, waiter) = (matching.total(position.mover), matching.total(position.waiter))
+  (many, few) = (max(mover, waiter), min(mover, waiter))
+  many > full_hand and many >= 2 * few
+}
+
+fn Team.play_round(edit self, budget: Int, has_scout: Bool) {
   while @seats.size < @board.team_size {
     @seats.push(Seat { search: Search.new(@rules, @seats.size) })
   }
 
+  working = @board.team_size + Int(has_scout)
+  if @seats.size < working { @seats.push(Seat { search: Search.scout(@rules) }) }
+
   posted = @board
-  @seats.parallel_each((_, edit seat) => seat.search.advance(posted, budget))
+  @seats[..working].parallel_each((_, edit seat) => seat.search.advance(posted, budget))
   @board.losses.add_all(@seats, seat => seat.search.findings)
   @board.wipe()
   for edit seat in @seats {

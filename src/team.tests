@@ -1,6 +1,5 @@
 import random
 import ./chooser { Chooser }
-import ./game { Move }
 import ./model { State }
 import ./puzzle
 
@@ -59,21 +58,9 @@ fn Untuned.mover_wins(edit self, position: Position) -> Bool {
   if @known.get(position) is some(wins) { return wins }
 
   moves = position.moves(@chooser.rules)
-  var wins = @chooser.sure_win(position, moves) is not none
-  var tried = List<Move>()
-  if not wins {
-    last = @chooser.searched_win(position, moves, move => {
-      tried.push(move)
-      false
-    })
-
-    tried.push(last)
-  }
-
-  for move in tried {
-    wins = wins or not @mover_wins(position.after(@chooser.rules, move))
-  }
-
+  wins = @chooser.sure_win(position, moves) is not none
+    or @chooser.in_order(position, moves)
+      .any(move => not @mover_wins(position.after(@chooser.rules, move)))
   @known[position] = wins
   wins
 }

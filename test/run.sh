@@ -96,7 +96,7 @@ expect_exit 0 timeout 100 "$PROGRAM" in
 cksum < out > sum
 expect_text sum '3047505498 7275'
 
-# A drawn test found this. Bob plays two overrides and goes out, but the search takes seconds.
+# A drawn test found this. Bob plays two overrides and goes out.
 cat > in <<END
 ranks: 0 1 | 2 3 4 5
 allow plane: run 2-4 of 3
