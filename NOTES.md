@@ -23,7 +23,8 @@ None.
 ## Other rules
 - A full ending has up to 20 cards a hand. "In moments" is promised for the usual report, in games
   like the three in README.md's speed table. With 12 cards a hand in those games, `--best` takes a few
-  seconds at most. Other deals may take longer, and there's no time limit.
+  seconds at most. A deal that's composed to be slow may take tens of seconds. Other deals may take
+  longer, and there's no limit on time or on the size of a proof.
 - A few cards against very many take under a second if a short search, in the report's own order of
   moves, would find the win. Other lopsided deals may be slow.
 - A deal takes about as long wherever its cards lie in the 16 ranks.
