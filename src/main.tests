@@ -10,12 +10,37 @@ const house_rules = """
 
   """
 
-// Runs a test's commands on a machine whose file "in" has the house rules and these lines.
-fn with_deal(deal: Str, scene: fn()) {
-  scenarios.run(main, autostart: false, files: [("in", "{house_rules}{deal}")], scene)
+const sets_rules = """
+  ranks: 3 4 5 6 7 8 9 10 J Q K A 2
+  allow single: set 1
+  allow pair: set 2
+  allow triple: set 3
+
+  """
+
+const joker_rules = """
+  ranks: 3 4 5 6 7 8 9 10 J Q K A | 2 | joker Joker
+  allow single: set 1
+  allow pair: set 2
+  allow straight: run 5+
+  override bomb: set 4
+  override rocket: cards joker Joker
+
+  """
+
+const patience = "{house_rules}hand Ann: 4 5 6 8 9 9 9 2\nhand Bob: 5 8 9 10 Q A"
+
+// Runs a test's commands on a machine whose file "in" has this puzzle.
+fn with_puzzle(text: Str, scene: fn()) {
+  scenarios.run(main, autostart: false, files: [("in", "{text}")], scene)
 }
 
-const patience = "hand Ann: 4 5 6 8 9 9 9 2\nhand Bob: 5 8 9 10 Q A"
+// Runs one command on a machine that has no files, with the puzzle on standard input.
+fn run_piped(command: Str, input: Str) -> CommandResult {
+  var ended = CommandResult {}
+  scenarios.run(main, autostart: false, () => { ended = run_command(command, input: input) })
+  ended
+}
 
 test "it prints the winning plays, an answer to each reply, and a line" with scenarios {
   stdout = """
@@ -47,7 +72,7 @@ test "it prints the winning plays, an answer to each reply, and a line" with sce
       Ann: single 9 (out)
 
     """
-  with_deal(patience, () => { expect run_command("in") == CommandResult { stdout } })
+  with_puzzle(patience, () => { expect run_command("in") == CommandResult { stdout } })
 }
 
 test "if the first player loses, each of their plays is answered" with scenarios {
@@ -63,14 +88,11 @@ test "if the first player loses, each of their plays is answered" with scenarios
       Bob: single K (out)
 
     """
-  with_deal("", () => {
-    expect run_command("-", input: "{house_rules}hand Ann: 3 5\nhand Bob: K")
-      == CommandResult { stdout }
-  })
+  expect run_piped("-", "{house_rules}hand Ann: 3 5\nhand Bob: K") == CommandResult { stdout }
 }
 
 test "a win in one play needs no answers" with scenarios {
-  with_deal("hand Ann: A A\nhand Bob: K", () => {
+  with_puzzle("{house_rules}hand Ann: A A\nhand Bob: K", () => {
     expect run_command("in")
       == CommandResult { stdout: "Ann wins.\n\nWinning plays:\n  single A\n  pair A A (out)\n" }
   })
@@ -82,7 +104,7 @@ test "a pass is only called necessary if there's a play and it loses" with scena
     ("table: 2\nhand Ann: A\nhand Bob: 3 4", "  pass\n"),
     ("table: K\nhand Ann: A\nhand Bob: 3 4", "  single A (out)\n  pass\n"),
   )
-  with_deal(deal, () => {
+  with_puzzle("{house_rules}{deal}", () => {
     expect "{run_command("in").stdout}\n".starts_with("Ann wins.\n\nWinning plays:\n{winning}\n")
   })
 }
@@ -96,11 +118,9 @@ test "four high pairs don't make a losing lead win" with scenarios {
     hand Ann: 3 5 5 7 8 8 Q Q K K A A
     hand Bob: 7 7 7 A
     """
-  with_deal("", () => {
-    expect not run_command("-", input: input).stdout.contains("\n  pair 5 5\n")
-    expect run_command("- '5 5'", input: input).stdout.starts_with("Bob wins.\n")
-    expect run_command("--proof - '5 5'", input: input).stdout.starts_with("Bob wins.\n")
-  })
+  expect not run_piped("-", input).stdout.contains("\n  pair 5 5\n")
+  expect run_piped("- '5 5'", input).stdout.starts_with("Bob wins.\n")
+  expect run_piped("--proof - '5 5'", input).stdout.starts_with("Bob wins.\n")
 }
 
 test "three cards beat 56 at once" with scenarios {
@@ -146,9 +166,7 @@ test "three cards beat 56 at once" with scenarios {
       Ann: n0 e (out)
 
     """
-  with_deal("", () => {
-    expect run_command("-", input: input) == CommandResult { stdout }
-  })
+  expect run_piped("-", input) == CommandResult { stdout }
 }
 
 test "45 cards beat four at once" with scenarios {
@@ -227,9 +245,7 @@ test "45 cards beat four at once" with scenarios {
       Bob: s3 m m m (out)
 
     """
-  with_deal("", () => {
-    expect run_command("-", input: input) == CommandResult { stdout }
-  })
+  expect run_piped("-", input) == CommandResult { stdout }
 }
 
 test "--proof prints every position that the loser can face" with scenarios {
@@ -244,13 +260,13 @@ test "--proof prints every position that the loser can face" with scenarios {
       pass -> single A (out)
 
     """
-  with_deal("hand Ann: 3 A\nhand Bob: 4 5", () => {
+  with_puzzle("{house_rules}hand Ann: 3 A\nhand Bob: 4 5", () => {
     expect run_command("--proof in") == CommandResult { stdout }
   })
 }
 
 test "moves on the command line are made first" with scenarios {
-  with_deal(patience, () => {
+  with_puzzle(patience, () => {
     expect run_command("in 8 Q").stdout
       .starts_with("Ann wins.\n\nWinning plays:\n  pass (necessary)\n\n")
     expect run_command("in 8 Q 2").stdout.starts_with("Bob wins.\n\nWinning plays:\n")
@@ -301,7 +317,7 @@ test "--best gives each move a length, answers each try, and shows the best play
       Ann: straight 4 5 6 (out)
 
     """
-  with_deal(patience, () => { expect run_command("--best in") == CommandResult { stdout } })
+  with_puzzle(patience, () => { expect run_command("--best in") == CommandResult { stdout } })
 }
 
 test "--best lists the quickest wins first" with scenarios {
@@ -329,7 +345,7 @@ test "--best lists the quickest wins first" with scenarios {
       Ann: single Q (out)
 
     """
-  with_deal("hand Ann: 5 6 7 8 Q\nhand Bob: 3 8 2", () => {
+  with_puzzle("{house_rules}hand Ann: 5 6 7 8 Q\nhand Bob: 3 8 2", () => {
     expect run_command("--best in") == CommandResult { stdout }
   })
 }
@@ -360,9 +376,7 @@ test "of equally quick or stubborn moves, --best takes the first" with scenarios
 
     """
   input = "{house_rules}hand Ann: 3 4 5 8 J\nhand Bob: 5 10 J"
-  with_deal("", () => {
-    expect run_command("--best -", input: input) == CommandResult { stdout }
-  })
+  expect run_piped("--best -", input) == CommandResult { stdout }
 }
 
 test "--best counts a pass on the table's play as a turn, and may have no tries to list"
@@ -383,7 +397,7 @@ test "--best counts a pass on the table's play as a turn, and may have no tries 
       Ann: single 4 (out)
 
     """
-  with_deal("hand Ann: 4 7 7 7 7\nhand Bob: 5 K K\ntable: pair 9 9", () => {
+  with_puzzle("{house_rules}hand Ann: 4 7 7 7 7\nhand Bob: 5 K K\ntable: pair 9 9", () => {
     expect run_command("--best in") == CommandResult { stdout }
   })
 }
@@ -399,7 +413,7 @@ test "--best shows no answers and no line if the mover can go out" with scenario
       single 6 -> single K (only), in 2
 
     """
-  with_deal("hand Ann: 6 6\nhand Bob: 3 K", () => {
+  with_puzzle("{house_rules}hand Ann: 6 6\nhand Bob: 3 K", () => {
     expect run_command("--best in") == CommandResult { stdout }
   })
 }
@@ -423,7 +437,7 @@ test "--best counts from the position that the moves leave, in which the mover m
       Bob: single J (out)
 
     """
-  with_deal("hand Ann: 3 4 5 8 J\nhand Bob: 5 10 J", () => {
+  with_puzzle("{house_rules}hand Ann: 3 4 5 8 J\nhand Bob: 5 10 J", () => {
     expect run_command("--best in 'single 3' 'single 5'") == CommandResult { stdout }
   })
 }
@@ -454,31 +468,31 @@ test "--best --proof gives the length, and only the quickest answers" with scena
       pass -> straight 3 4 5 (out)
 
     """
-  with_deal("hand Ann: 3 4 5 8 J\nhand Bob: 5 10 J", () => {
+  with_puzzle("{house_rules}hand Ann: 3 4 5 8 J\nhand Bob: 5 10 J", () => {
     expect run_command("--best --proof in 'single 8'") == CommandResult { stdout }
   })
 }
 
 test "--best --proof starts with the quickest play, and doesn't mark it as the only one"
     with scenarios {
-  (deal, start) = each(
+  (given, start) = each(
     (patience, "Ann wins in 9.\n\nStart with single 8, see 1\n"),
-    ("hand Ann: 6 6\nhand Bob: 3", "Ann wins in 1.\n\nStart with pair 6 6 (out)\n"),
+    ("{house_rules}hand Ann: 6 6\nhand Bob: 3", "Ann wins in 1.\n\nStart with pair 6 6 (out)\n"),
   )
-  with_deal(deal, () => {
+  with_puzzle(given, () => {
     expect run_command("--best --proof in").stdout.starts_with(start)
   })
 }
 
 test "--best prints only the winner if the moves end the game" with scenarios {
   stdout = "Ann wins.\n"
-  with_deal("hand Ann: 6 6\nhand Bob: 3 K", () => {
+  with_puzzle("{house_rules}hand Ann: 6 6\nhand Bob: 3 K", () => {
     expect run_command("--best in 'pair 6 6'") == CommandResult { stdout }
   })
 }
 
 test "--best refuses the same mistakes" with scenarios {
-  with_deal(patience, () => {
+  with_puzzle(patience, () => {
     arguments = each("in pass", "in 8 5", "x")
     expect run_command("--best {arguments}") == run_command(arguments)
     expect run_command(arguments).exit_code == 2
@@ -486,7 +500,7 @@ test "--best refuses the same mistakes" with scenarios {
 }
 
 test "a move that breaks the rules is refused" with scenarios {
-  with_deal("hand Ann: 5 9\nhand Bob: 5 K K", () => {
+  with_puzzle("{house_rules}hand Ann: 5 9\nhand Bob: 5 K K", () => {
     expect run_command("in 5 pass 9") == CommandResult { stdout: "Ann wins.\n" }
     expect run_command("--proof in 5 pass 9") == CommandResult { stdout: "Ann wins.\n" }
     expect run_command("--best --proof in 5 pass 9") == CommandResult { stdout: "Ann wins.\n" }
@@ -506,7 +520,7 @@ test "a move that breaks the rules is refused" with scenarios {
 }
 
 test "a puzzle that can't be read exits with 2" with scenarios {
-  with_deal("hand Ann: 1", () => {
+  with_puzzle("{house_rules}hand Ann: 1", () => {
     expect run_command("in")
       == CommandResult { exit_code: 2, stderr: "empty-hand: line 6: '1' isn't a rank\n" }
     expect run_command("x")
@@ -533,9 +547,7 @@ test "a # in a word is refused, whatever the option" with scenarios {
   )
   command = each("-", "--best -", "--proof -", "--ending -")
   stderr = "empty-hand: {message} has a # in it, but a comment needs a space before its #\n"
-  with_deal("", () => {
-    expect run_command(command, input: input) == CommandResult { exit_code: 2, stderr }
-  })
+  expect run_piped(command, input) == CommandResult { exit_code: 2, stderr }
 }
 
 test "a comment starts a line or follows white space, and may contain anything" with scenarios {
@@ -562,40 +574,15 @@ test "a comment starts a line or follows white space, and may contain anything" 
       Bob: single E (out)
 
     """
-  with_deal("", () => {
-    expect run_command("-", input: input) == CommandResult { stdout }
-  })
+  expect run_piped("-", input) == CommandResult { stdout }
 }
 
 test "a reader that goes away ends the tool with 141" with scenarios {
-  with_deal("hand Ann: 3\nhand Bob: 4", () => {
+  with_puzzle("{house_rules}hand Ann: 3\nhand Bob: 4", () => {
     process = start_command("in")
     process.close_output()
     expect process.wait_for_exit(1m) == 141
   })
-}
-
-const sets_rules = """
-  ranks: 3 4 5 6 7 8 9 10 J Q K A 2
-  allow single: set 1
-  allow pair: set 2
-  allow triple: set 3
-
-  """
-
-const joker_rules = """
-  ranks: 3 4 5 6 7 8 9 10 J Q K A | 2 | joker Joker
-  allow single: set 1
-  allow pair: set 2
-  allow straight: run 5+
-  override bomb: set 4
-  override rocket: cards joker Joker
-
-  """
-
-// Runs a test's commands on a machine whose file "in" has this puzzle.
-fn with_puzzle(text: Str, scene: fn()) {
-  scenarios.run(main, autostart: false, files: [("in", "{text}")], scene)
 }
 
 test "--ending tidies a puzzle, and keeps the order and the words of its rules" with scenarios {
@@ -689,9 +676,7 @@ test "--ending reads standard input, and keeps the ranks that are only on the ta
     table: rocket joker Joker
 
     """
-  with_puzzle("", () => {
-    expect run_command("--ending -", input: given) == CommandResult { stdout }
-  })
+  expect run_piped("--ending -", given) == CommandResult { stdout }
 }
 
 test "--ending keeps each break, and a cards line whose ranks are in different hands"
@@ -726,7 +711,7 @@ test "--ending doesn't turn a loss into a win by closing a gap" with scenarios {
     hand Bob: 9
 
     """
-  with_deal("hand Ann: 3 4 6\nhand Bob: 9", () => {
+  with_puzzle("{house_rules}hand Ann: 3 4 6\nhand Bob: 9", () => {
     expect run_command("--ending in") == CommandResult { stdout }
     expect run_command("-", input: stdout).stdout.starts_with("Bob wins.\n")
   })
@@ -749,7 +734,7 @@ test "--ending is refused with --best or --proof" with scenarios {
 }
 
 test "--ending refuses the same mistakes, and is in the help" with scenarios {
-  with_deal("hand Ann: 5\nhand Bob: 7 9", () => {
+  with_puzzle("{house_rules}hand Ann: 5\nhand Bob: 7 9", () => {
     arguments = each("in pass", "in K", "in 5 7", "x", "-")
     expect run_command("--ending {arguments}") == run_command(arguments)
     expect run_command(arguments).exit_code == 2
