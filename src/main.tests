@@ -123,6 +123,62 @@ test "four high pairs don't make a losing lead win" with scenarios {
   expect run_piped("--proof - '5 5'", input).stdout.starts_with("Bob wins.\n")
 }
 
+test "a larger bomb beats a smaller one, and a later override beats both" with scenarios {
+  given = """
+    ranks: 3 4 5 6 7 | joker Joker
+    allow single: set 1
+    allow pair: set 2
+    override bomb: set 3-4
+    override rocket: cards joker Joker
+    hand Ann: 3 3 3 3 4 6 6 6
+    hand Bob: 5 joker Joker
+    table: bomb 7 7 7
+    """
+  stdout = """
+    Bob wins.
+
+    Answers to Ann:
+      bomb 3 3 3 3 -> rocket joker Joker
+      pass -> single 5
+
+    One way to the end:
+      Ann: bomb 3 3 3 3
+      Bob: rocket joker Joker
+      Ann: pass
+      Bob: single 5 (out)
+
+    """
+  with_puzzle(given, () => { expect run_command("in") == CommandResult { stdout } })
+}
+
+test "a puzzle from Windows is solved, and a name needn't be ASCII" with scenarios {
+  input = """
+    # Saved on Windows
+    ranks: 3 4 5 6 7
+    allow single: set 1
+    allow stairs: run 2 of 2
+    hand Zoë: 3 3 4 4 5
+    hand Bob: 6 7
+
+    """
+  stdout = """
+    Zoë wins.
+
+    Winning plays:
+      stairs 3 3 4 4
+
+    Answers to Bob, after stairs 3 3 4 4:
+      pass -> single 5 (out)
+
+    One way to the end:
+      Zoë: stairs 3 3 4 4
+      Bob: pass
+      Zoë: single 5 (out)
+
+    """
+  expect run_piped("-", "\u{feff}" + input.replace("\n", "\r\n")) == CommandResult { stdout }
+}
+
 test "three cards beat 56 at once" with scenarios {
   many = "a a a a a a a b b b b b b b c c c c d d d d d d e e e e "
     + "e e f f f f f g g g g g g g h h h h h h i i i i i j j j"
@@ -261,6 +317,45 @@ test "--proof prints every position that the loser can face" with scenarios {
 
     """
   with_puzzle("{house_rules}hand Ann: 3 A\nhand Bob: 4 5", () => {
+    expect run_command("--proof in") == CommandResult { stdout }
+  })
+}
+
+test "--proof can start against a play on the table" with scenarios {
+  stdout = """
+    Ann wins.
+
+    Start with single 2, see 1
+
+    1. Bob: 4 5 K | Ann: 3 8 8 | Bob to beat single 2
+      pass -> single 8, see 2
+
+    2. Bob: 4 5 K | Ann: 3 8 | Bob to beat single 8
+      single K -> pass, see 3
+      pass -> single 3, see 4
+
+    3. Bob: 4 5 | Ann: 3 8 | Bob to lead
+      single 4 -> single 8, see 5
+      single 5 -> single 8, see 6
+
+    4. Bob: 4 5 K | Ann: 8 | Bob to beat single 3
+      single 4 -> single 8 (out)
+      single 5 -> single 8 (out)
+      single K -> pass, see 7
+      pass -> single 8 (out)
+
+    5. Bob: 5 | Ann: 3 | Bob to beat single 8
+      pass -> single 3 (out)
+
+    6. Bob: 4 | Ann: 3 | Bob to beat single 8
+      pass -> single 3 (out)
+
+    7. Bob: 4 5 | Ann: 8 | Bob to lead
+      single 4 -> single 8 (out)
+      single 5 -> single 8 (out)
+
+    """
+  with_puzzle("{house_rules}hand Ann: 3 8 8 2\nhand Bob: 4 5 K\ntable: single Q", () => {
     expect run_command("--proof in") == CommandResult { stdout }
   })
 }
@@ -519,6 +614,28 @@ test "a move that breaks the rules is refused" with scenarios {
   })
 }
 
+test "a move that could be either of two combinations is refused" with scenarios {
+  given = """
+    ranks: 9 10 J
+    allow single: set 1
+    allow pair: set 2
+    override twins: cards 10 10
+    hand Ann: 9 10 10
+    hand Bob: J J
+    """
+  stderr = "empty-hand: move 1: say which you mean: 'pair 10 10' or 'twins 10 10'\n"
+  with_puzzle(given, () => {
+    expect run_command("in '10 10'") == CommandResult { exit_code: 2, stderr }
+  })
+}
+
+test "a hand with eight cards of a rank is refused" with scenarios {
+  stderr = "empty-hand: line 3: more than 7 cards of rank 3\n"
+  with_puzzle("ranks: 3 4\nallow single: set 1\nhand Ann: 3 3 3 3 3 3 3 3\nhand Bob: 4", () => {
+    expect run_command("in") == CommandResult { exit_code: 2, stderr }
+  })
+}
+
 test "a puzzle that can't be read exits with 2" with scenarios {
   with_puzzle("{house_rules}hand Ann: 1", () => {
     expect run_command("in")
@@ -714,6 +831,23 @@ test "--ending doesn't turn a loss into a win by closing a gap" with scenarios {
   with_puzzle("{house_rules}hand Ann: 3 4 6\nhand Bob: 9", () => {
     expect run_command("--ending in") == CommandResult { stdout }
     expect run_command("-", input: stdout).stdout.starts_with("Bob wins.\n")
+  })
+}
+
+test "--ending adds a break where the moves leave a gap in a straight" with scenarios {
+  stdout = """
+    ranks: 4 5 6 8 9 10 | A | 2
+    allow single: set 1
+    allow pair: set 2
+    allow straight: run 3+
+    override bomb: set 4
+    hand Bob: 5 8 9 10 A
+    hand Ann: 4 5 6 9 9 9
+    table: single 2
+
+    """
+  with_puzzle(patience, () => {
+    expect run_command("--ending in 8 Q 2") == CommandResult { stdout }
   })
 }
 
