@@ -16,7 +16,7 @@ fn play_down(seed: u64, most: Int) -> Played {
   for _ in 0..rng.below(8) {
     nexts = invented.next_states(state).filter(next => not next.waiter.is_empty())
     state = rng.choice(nexts) else break
-    given.make_move(if state.last is some(laid) { invented.laid_text(laid) } else { "pass" })
+    given.make_move(invented.spelled(state))
     players.reverse()
   }
 

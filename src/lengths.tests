@@ -29,7 +29,7 @@ test "the lengths, and the first of the quickest moves, are the model's" (seed: 
   check_lengths(edit rng, invented, invented.deal(edit rng, 6))
 }
 
-test "so are those of hands that are made of the game's plays" (seed: u64) {
+test "hands made of the game's plays have the model's lengths and quickest moves" (seed: u64) {
   set_time_limit(120s)
   var rng = random.new(seed)
   invented = model.invent(edit rng)

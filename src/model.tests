@@ -238,6 +238,11 @@ pub fn Game.laid_text(self, laid: Laid) -> Text {
   "line{@kinds[laid.kind].line} {ranks_text(laid.ranks)}"
 }
 
+// Returns the move that led to this state, as it should be printed.
+pub fn Game.spelled(self, state: State) -> Text {
+  if state.last is some(laid) { @laid_text(laid) } else { "pass" }
+}
+
 fn sizes_text(least: Int, most: Int, limit: Int) -> Text {
   if most == limit { "{least}+" } else if most == least { "{least}" } else { "{least}-{most}" }
 }

@@ -15,14 +15,11 @@ const every_part = """
   hand Bob: 2
   """
 
-fn refusal(text: Str) -> Text {
-  _ = parse(text) catch e { return e.message }
-  "accepted"
-}
+type Reading = accepted(Puzzle) | refused(Text)
 
-fn reading(text: Str) -> (Puzzle?, Text) {
-  puzzle = parse(text) catch e { return (none, e.message) }
-  (puzzle, "accepted")
+fn reading(text: Str) -> Reading {
+  puzzle = parse(text) catch e { return :refused(e.message) }
+  :accepted(puzzle)
 }
 
 test "every part of the format is read" {
@@ -60,7 +57,8 @@ test "a comment takes whole words, and a # in a word is refused" (seed: u64) {
       (marked[index], cut_short[index]) = ("{before}{after}", before)
       if before == before.trim_end() and before.words().list().last() is some(start) {
         word = "{start}{after.words().list()[0]}"
-        expect refusal(marked.join("\n")).starts_with("line {index + 1}: '{word}' has a # in it")
+        expect reading(marked.join("\n")) is :refused(message)
+          and message.starts_with("line {index + 1}: '{word}' has a # in it")
       } else {
         expect reading(marked.join("\n")) == reading(cut_short.join("\n"))
       }
@@ -90,29 +88,30 @@ test "a mistake in a line is reported with its number" {
     ("allow x: cards", "expected some cards"),
     ("allow x: flush", "expected 'set N', 'run N', 'run N of N' or 'cards ...'"),
   ] {
-    expect refusal("{every_part}\n{line}") == "line 12: {message}"
+    expect reading("{every_part}\n{line}") == :refused("line 12: {message}")
   }
 }
 
 test "bad ranks, hands and tables are refused" {
-  expect refusal("hand Ann: 3") == "line 1: expected 'ranks:' first"
-  expect refusal("ranks: |") == "line 1: expected some ranks"
-  expect refusal("ranks: 3 4 3") == "line 1: '3' already means something"
-  expect refusal("ranks: a b c d e f g h i j k l m n o p q") == "line 1: more than 16 ranks"
-  expect refusal("") == "a puzzle needs two hands"
-  expect refusal(every_part.replace("Bob: 2", "Bob:")) == "line 11: expected some cards"
-  expect refusal(every_part.replace("Bob", "Ann")) == "line 11: Ann already has a hand"
-  expect refusal(every_part.replace("table: 3 4 5", "table: 5 6 2"))
-    == "line 3: '5 6 2' isn't an allowed combination"
-  expect refusal(every_part.replace("set 1", "set 2"))
-    == "the rules must allow single cards, as in 'allow single: set 1'"
+  expect reading("hand Ann: 3") == :refused("line 1: expected 'ranks:' first")
+  expect reading("ranks: |") == :refused("line 1: expected some ranks")
+  expect reading("ranks: 3 4 3") == :refused("line 1: '3' already means something")
+  expect reading("ranks: a b c d e f g h i j k l m n o p q")
+    == :refused("line 1: more than 16 ranks")
+  expect reading("") == :refused("a puzzle needs two hands")
+  expect reading(every_part.replace("Bob: 2", "Bob:")) == :refused("line 11: expected some cards")
+  expect reading(every_part.replace("Bob", "Ann")) == :refused("line 11: Ann already has a hand")
+  expect reading(every_part.replace("table: 3 4 5", "table: 5 6 2"))
+    == :refused("line 3: '5 6 2' isn't an allowed combination")
+  expect reading(every_part.replace("set 1", "set 2"))
+    == :refused("the rules must allow single cards, as in 'allow single: set 1'")
 }
 
 test "a damaged puzzle is read or refused, and never panics" (place: u16, new_byte: u8?) {
   var input = copy every_part.bytes
   index = Int(place) % input.size
   if new_byte is some(byte) { input[index] = byte } else { input.truncate(index) }
-  _ = refusal(input.utf8_lossy())
+  _ = reading(input.utf8_lossy())
 }
 
 test "a drawn puzzle is read as it was written" (seed: u64) {

@@ -7,11 +7,6 @@ fn report_for(invented: Game, start: State) -> Report {
   Report.new(invented.puzzle(start), Setup { searches: 3, first_round: 2 })
 }
 
-// Returns the move that led to this state, as it should be printed.
-fn spelled(invented: Game, state: State) -> Text {
-  if state.last is some(laid) { invented.laid_text(laid) } else { "pass" }
-}
-
 fn winning_states(edit solved: Solved, state: State) -> List<State> {
   nexts = solved.invented.next_states(state)
   nexts.filter(next => not solved.mover_wins(next.position()))
@@ -19,7 +14,7 @@ fn winning_states(edit solved: Solved, state: State) -> List<State> {
 
 // Returns the winner's move from one state to the next, with the remark that it should have.
 fn remarked(edit solved: Solved, state: State, next: State) -> Text {
-  move = spelled(solved.invented, next)
+  move = solved.invented.spelled(next)
   if next.waiter.is_empty() { return "{move} (out)" }
   could_play = solved.invented.next_states(state).size > 1
   if next.last is none and could_play and winning_states(edit solved, state) == [next] {
@@ -31,7 +26,7 @@ fn remarked(edit solved: Solved, state: State, next: State) -> Text {
 
 // Makes a move as it's printed, which has to be legal.
 fn follow(invented: Game, state: State, move: Str) -> State {
-  invented.next_states(state).first_where(each => spelled(invented, each) == move)
+  invented.next_states(state).first_where(each => invented.spelled(each) == move)
     else panic("{move} isn't legal")
 }
 
@@ -66,7 +61,7 @@ fn answers_in(invented: Game, faced: State, lines: [Str]) -> List<(State, Text)>
   replies = invented.next_states(faced)
   expect lines.size == replies.size and replies.all(replied => not replied.waiter.is_empty())
   List.filled_by(replies.size, at => {
-    answer = lines[at].strip_prefix("  {spelled(invented, replies[at])} -> ")
+    answer = lines[at].strip_prefix("  {invented.spelled(replies[at])} -> ")
       else panic("a reply is missing")
     (replies[at], "{answer}")
   })
@@ -74,7 +69,7 @@ fn answers_in(invented: Game, faced: State, lines: [Str]) -> List<(State, Text)>
 
 fn heading(invented: Game, faced: State, winner: Str, loser: Str) -> Text {
   (own, others) = (model.ranks_text(faced.mover), model.ranks_text(faced.waiter))
-  task = if faced.last is none { "lead" } else { "beat {spelled(invented, faced)}" }
+  task = if faced.last is none { "lead" } else { "beat {invented.spelled(faced)}" }
   "{loser}: {own} | {winner}: {others} | {loser} to {task}"
 }
 
@@ -117,7 +112,7 @@ test "a proof answers every reply with a legal move, until the winner is out" (s
   check_proof(invented, invented.deal(edit rng, 7), :plainest, spots_per_page: rng.between(1, 3))
 }
 
-test "so does the proof of a larger deal" (seed: u64) {
+test "the proof of a larger deal answers every reply, until the winner is out" (seed: u64) {
   set_time_limit(120s)
   var rng = random.new(seed)
   invented = model.invent(edit rng)
@@ -152,7 +147,7 @@ fn check_summary(invented: Game, start: State) {
   expect line[0] == "One way to the end:"
   states = follow_line(edit solved, line[1..], winner)
   faced = states[Int(winner == "Ann")]
-  after = if winner == "Ann" { ", after {spelled(invented, faced)}" } else { "" }
+  after = if winner == "Ann" { ", after {invented.spelled(faced)}" } else { "" }
   expect answers[0] == "Answers to {loser}{after}:"
   for (replied, answer) in answers_in(invented, faced, answers[1..]) {
     next = follow_winner(edit solved, replied, answer)
@@ -190,14 +185,14 @@ test "the report has each winning play, a winning answer to each reply, and a le
   check_summary(invented, invented.deal(edit rng, 9))
 }
 
-test "so does the report on a larger deal" (seed: u64) {
+test "a larger deal's report has the winning plays, winning answers and a legal line" (seed: u64) {
   set_time_limit(120s)
   var rng = random.new(seed)
   invented = model.invent(edit rng)
   check_summary(invented, invented.deal_exactly(edit rng, rng.between(8, 12), rng.between(8, 12)))
 }
 
-// Writes the report for --best from the ticket's words, with the model's lengths.
+// Writes the report for --best as README.md and NOTES.md describe it, with the model's lengths.
 type Columnist { invented: Game, known: Map<State, Outcome> = Map() }
 
 fn Columnist.outcome(edit self, state: State) -> Outcome { @invented.outcome(state, edit @known) }
@@ -209,7 +204,7 @@ fn Columnist.wins(edit self, state: State) -> List<State> {
 }
 
 fn Columnist.marked(edit self, state: State, next: State) -> Text {
-  move = spelled(@invented, next)
+  move = @invented.spelled(next)
   if next.waiter.is_empty() { return "{move} (out)" }
   if @invented.next_states(state).size == 1 or @wins(state) != [next] { return move }
   if next.last is none { "pass (necessary)" } else { "{move} (only)" }
@@ -221,7 +216,7 @@ fn Columnist.win_text(edit self, state: State, next: State) -> Text {
 
 fn Columnist.failures(edit self, state: State) -> Text {
   losing = @invented.next_states(state).filter(next => @outcome(next).mover_wins)
-  losing.map(next => "  {spelled(@invented, next)} -> {@win_text(next, @wins(next)[0])}").join("")
+  losing.map(next => "  {@invented.spelled(next)} -> {@win_text(next, @wins(next)[0])}").join("")
 }
 
 fn Columnist.best_play(edit self, state: State, mover: Str, waiter: Str) -> Text {
@@ -231,7 +226,7 @@ fn Columnist.best_play(edit self, state: State, mover: Str, waiter: Str) -> Text
   }
 
   stubborn = @invented.next_states(state).sorted_by(next => -@outcome(next).turns)[0]
-  "  {mover}: {spelled(@invented, stubborn)}\n{@best_play(stubborn, waiter, mover)}"
+  "  {mover}: {@invented.spelled(stubborn)}\n{@best_play(stubborn, waiter, mover)}"
 }
 
 fn Columnist.column(edit self, start: State) -> Text {
@@ -242,7 +237,7 @@ fn Columnist.column(edit self, start: State) -> Text {
     parts.push("Winning plays:\n{wins.map(next => "  {@win_text(start, next)}").join("")}")
     if @failures(start) != "" { parts.push("Tries that fail:\n{@failures(start)}") }
     if turns == 1 { return parts.join("\n") }
-    parts.push("Answers to Bob, after {spelled(@invented, wins[0])}:\n{@failures(wins[0])}")
+    parts.push("Answers to Bob, after {@invented.spelled(wins[0])}:\n{@failures(wins[0])}")
   } else {
     parts.push("Answers to Ann:\n{@failures(start)}")
   }
@@ -285,7 +280,7 @@ test "--best has the usual winner and plays, each move once, and a line of its l
   winning = moves_under(text, "Winning plays:")
   expect winning.sorted() == moves_under(usual, "Winning plays:").sorted()
   failing = moves_under(text, if winner == "Ann" { "Tries that fail:" } else { "Answers to Ann:" })
-  legal = invented.next_states(start).map(next => spelled(invented, next))
+  legal = invented.next_states(start).map(next => invented.spelled(next))
   expect (winning + failing).sorted() == legal.sorted()
 
   var state = copy start, turns = 0

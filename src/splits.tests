@@ -60,7 +60,7 @@ fn extremes(
   best
 }
 
-test "nor does any division of a large hand" (seed: u64, is_too_large_to_try: Bool) {
+test "no division of a large hand goes past the bounds" (seed: u64, is_too_large_to_try: Bool) {
   set_time_limit(120s)
   var rng = random.new(seed), known = Map<Cards, Extremes>()
   invented = model.invent_with(edit rng, rng.between(6, 14), has_many_runs: rng.chance(0.1))
