@@ -27,20 +27,11 @@ test "a team agrees with one search on larger deals" (seed: u64) {
   expect team.movers_win([position]) == alone.movers_win([position])
 }
 
+const lopsided: Str = embed "../puzzles/lopsided.txt"
+
 // A core opens about a million positions in a second.
 test "four cards beat 35 at once" {
-  given = puzzle.parse("""
-    ranks: 0 1 | 2 3 4 5
-    allow plane: run 2-4 of 3
-    allow set: set 1-3
-    allow stairs: run 3-4 of 2
-    override ends: cards 0 5
-    allow heap: set 6+
-    override trump: cards 4
-    allow straight: run 4
-    hand Ann: 0 0 0 0 0 0 0 1 1 1 1 1 2 2 2 2 2 2 2 3 3 3 3 3 3 3 4 4 4 4 5 5 5 5 5
-    hand Bob: 0 0 4 4
-    """)
+  given = puzzle.parse(lopsided)
   var team = Team.new(given.rules, Setup { searches: each(1, 4) })
   expect not team.mover_wins(given.start)
   expect team.seats.all(seat => seat.search.searched < 50_000)

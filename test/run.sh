@@ -96,20 +96,8 @@ expect_exit 0 timeout 100 "$PROGRAM" in
 cksum < out > sum
 expect_text sum '3047505498 7275'
 
-# A drawn test found this. Bob plays two overrides and goes out.
-cat > in <<END
-ranks: 0 1 | 2 3 4 5
-allow plane: run 2-4 of 3
-allow set: set 1-3
-allow stairs: run 3-4 of 2
-override ends: cards 0 5
-allow heap: set 6+
-override trump: cards 4
-allow straight: run 4
-hand Ann: 0 0 0 0 0 0 0 1 1 1 1 1 2 2 2 2 2 2 2 3 3 3 3 3 3 3 4 4 4 4 5 5 5 5 5
-hand Bob: 0 0 4 4
-END
-expect_exit 0 timeout 100 "$PROGRAM" in
+# team.tests limits the search for this deal's winner. Here the whole report has to arrive.
+expect_exit 0 timeout 100 "$PROGRAM" "$puzzles/lopsided.txt"
 expect_text out 'Bob wins.'
 
 # An ending can be piped back in, and has the same solution.
