@@ -45,12 +45,12 @@ pub fn Board.wipe(edit self) {
   for edit goal in @goals { goal.searches = 0 }
 }
 
-// Returns the open goal with the fewest searches. Searches that ask in the same round mostly get
-// different ones.
-pub fn Board.next_goal(self, number: Size, is_solved: fn(Size) -> Bool) -> Size? {
+// Returns the open goal with the fewest searches. The goals are dealt out in as many shares as the
+// team has members, and a tie goes to this share, so members that ask together mostly differ.
+pub fn Board.next_goal(self, share: Size, is_solved: fn(Size) -> Bool) -> Size? {
   var best: Size? = none, least = Int.max_value()
   for index, goal in @goals {
-    crowding = 2 * goal.searches + Int(index % @team_size != number)
+    crowding = 2 * goal.searches + Int(index % @team_size != share)
     if crowding < least and goal.mover_wins is none and not is_solved(index) {
       (best, least) = (index, crowding)
     }

@@ -2,6 +2,9 @@
 //
 // Each move is first tried against the other player's plans, and dropped if one is sure to win.
 // Then the rest are looked up in the memo, and only then is the most promising of them searched.
+// roles.stet decides which that is.
+part roles
+
 import ./batch { Batch, MoveDetails, MoveId, pass }
 import ./board { Board }
 import ./cards { Cards }
@@ -75,8 +78,7 @@ data Frame {
 }
 
 pub type Search {
-  number: Size,
-  is_scout: Bool = false,
+  role: Role,
   details: List<MoveDetails>,
   splitter: Splitter,
   plans: Plans,
@@ -147,13 +149,12 @@ data Verdict { goal: Size, mover_wins: Bool }
 
 pub spec fn Search.plays_by(self, rules: Rules) -> Bool { @splitter.catalog.rules == rules }
 
-// Each search of a team has its own number.
-pub fn Search.new(rules: Rules, number: Size) -> Search {
+pub fn Search.new(rules: Rules, role: Role) -> Search {
   claim result.plays_by(rules)
 
   splitter = Splitter.new(rules, cached_splits)
   Search {
-    number,
+    role,
     details: batch.all_moves(splitter.catalog),
     judge: Judge.new(splitter.catalog),
     splitter,
@@ -163,14 +164,6 @@ pub fn Search.new(rules: Rules, number: Size) -> Search {
   }
 }
 
-// A scout stops at the chooser's sure wins, and tries moves in the chooser's order. It shares what
-// it solves, but doesn't make way for the other searches, and they don't for it.
-pub fn Search.scout(rules: Rules) -> Search {
-  claim result.plays_by(rules)
-
-  Search { ..Search.new(rules, 0), is_scout: true }
-}
-
 // Works on the board's goals, until they're all solved or it has opened that many positions.
 pub simd fn Search.advance(edit self, board: Board, budget: Int) {
   stop = @searched + budget
@@ -178,7 +171,8 @@ pub simd fn Search.advance(edit self, board: Board, budget: Int) {
   while @searched < stop {
     var mover: Cards = 0, cause: Size = 0
     if @frames.is_empty() {
-      @goal = board.next_goal(@number, goal => @verdicts.any(each => each.goal == goal)) else return
+      @goal =
+        board.next_goal(@role.share(), goal => @verdicts.any(each => each.goal == goal)) else return
       position = board.goals[@goal].position
       if not @begin(board, position) {
         @verdicts.push(Verdict { goal: @goal, mover_wins: false })
@@ -203,9 +197,9 @@ pub simd fn Search.advance(edit self, board: Board, budget: Int) {
 pub fn Search.post(edit self, edit board: Board) {
   for verdict in @verdicts { board.goals[verdict.goal].mover_wins = verdict.mover_wins }
   @verdicts.clear()
-  if @is_scout { return }
+  number = @role.signature() else return
   if not @frames.is_empty() { board.goals[@goal].searches += 1 }
-  for frame in @frames { board.sign(@candidates[frame.cause].essence, @number) }
+  for frame in @frames { board.sign(@candidates[frame.cause].essence, number) }
 }
 
 pub fn Search.stop(edit self) {
@@ -228,7 +222,7 @@ inline fn Search.catch_up(edit self, board: Board) {
       return @note_win(@close().cause)
     }
 
-    if board.has_earlier(@candidates[child.cause].essence, @number) {
+    if @must_make_way(board, child.cause) {
       others = @choices[frame.first_choice..child.first_choice]
       if others.any(choice => not @is_taken(board, choice.candidate)) {
         @return_to(depth)
@@ -239,7 +233,12 @@ inline fn Search.catch_up(edit self, board: Board) {
 }
 
 inline fn Search.is_taken(self, board: Board, candidate: Size) -> Bool {
-  not @is_scout and board.has_others(@candidates[candidate].essence, @number)
+  @role.signature() is some(number) and board.has_others(@candidates[candidate].essence, number)
+}
+
+// If two members have started on the same move, the one with the lower number keeps it.
+inline fn Search.must_make_way(self, board: Board, candidate: Size) -> Bool {
+  @role.signature() is some(number) and board.has_earlier(@candidates[candidate].essence, number)
 }
 
 fn Search.delay_taken_choices(edit self, board: Board) {
@@ -306,9 +305,8 @@ inline fn Search.open(edit self, board: Board, hand: Cards, cause: Size) -> Bool
   next = Mover.new(@splitter.bonds, waiter, @splitter.cache[place].summary.top_runs)
   if listing.list_moves(@splitter.catalog, hand, last_move, edit @moves) { return true }
 
-  // The plans and the judge know too little about a very large hand, so the chooser helps.
-  is_large = matching.total(hand) > splits.most_cards_tried
-  if (is_large or @is_scout) and @has_sure_win(@position_at(hand, cause)) { return true }
+  guide = @role.guide(hand)
+  if @has_sure_win(guide, hand, cause) { return true }
 
   first = @candidate_count
   end = @write_candidates(board, hand, next, matchup, proof_only(waiter.hand))
@@ -318,9 +316,7 @@ inline fn Search.open(edit self, board: Board, hand: Cards, cause: Size) -> Bool
 
   is_shared = (@frames.is_empty() or @top().is_shared) and @is_taken(board, cause)
   @frames.push(Frame {
-    position: proof_only(
-      Position { mover: hand, waiter: waiter.hand, on_table: batch.play_of(last_move) }
-    ),
+    position: proof_only(@position_at(hand, cause)),
     cause,
     first_candidate: first,
     first_choice: @choices.size,
@@ -329,44 +325,13 @@ inline fn Search.open(edit self, board: Board, hand: Cards, cause: Size) -> Bool
   })
 
   @candidate_count = end
-  for index in first..end {
-    Candidate { move, left, features, has_reply, .. } = @candidates[index]
-    promise = @judge.promise(last_move == pass, matchup, move, left.hand, features, has_reply)
-    @choices.push(Choice { promise, candidate: index })
-  }
-
-  if @is_scout {
-    @follow_chooser(@position_at(hand, cause))
-  } else if is_large {
-    @weigh_large_hand(@position_at(hand, cause))
-  }
-
+  @add_choices(guide, hand, matchup)
   false
 }
 
 fn Search.position_at(self, hand: Cards, cause: Size) -> Position {
   Candidate { left, move, .. } = @candidates[cause]
   Position { mover: hand, waiter: left.hand, on_table: batch.play_of(move) }
-}
-
-fn Search.has_sure_win(self, position: Position) -> Bool {
-  @chooser.sure_win(position, @moves.map(move => batch.move_of(move))) is not none
-}
-
-fn Search.weigh_large_hand(edit self, position: Position) {
-  opponent = @chooser.tempo.opponent(position.waiter)
-  for index in @top().first_choice..@choices.size {
-    move = batch.move_of(@candidates[@choices[index].candidate].move)
-    @choices[index].promise = @chooser.promise(position, move, opponent)
-  }
-}
-
-fn Search.follow_chooser(edit self, position: Position) {
-  ordered = @chooser.in_order(position, position.moves(@chooser.rules))
-  for index in @top().first_choice..@choices.size {
-    move = batch.move_of(@candidates[@choices[index].candidate].move)
-    @choices[index].promise = -(ordered.find(move) else panic("a choice isn't a legal move"))
-  }
 }
 
 // Writes the listed moves that no plan is sure to beat, past the stack's top. Returns where they

@@ -2,10 +2,6 @@ import random
 import ./board { Goal }
 import ./plain { Deal, Solved }
 
-fn new_search(rules: Rules, is_scout: Bool) -> Search {
-  if is_scout { Search.scout(rules) } else { Search.new(rules, 0) }
-}
-
 // Follows the search's line by the rules, and returns the position that it has reached.
 fn Search.line_from(self, rules: Rules, start: Position) -> Position {
   var position = start
@@ -42,7 +38,7 @@ test "each step of a search follows the rules, and drops no winning move" (seed:
   set_time_limit(120s)
   var rng = random.new(seed), posted = Board.new(1, 64)
   solved = deal.solved(edit rng)
-  var search = new_search(solved.rules, is_scout: each(false, true))
+  var search = Search.new(solved.rules, each(Role.member(0), Role.scout))
   posted.goals = [Goal { position: solved.start }]
   for _ in 0..100 {
     search.advance(posted, 1)
@@ -58,7 +54,7 @@ test "who wins with a very large hand is what the plain search finds" (seed: u64
   set_time_limit(120s)
   var rng = random.new(seed), posted = Board.new(1, 64)
   solved = Deal.lopsided.solved(edit rng)
-  var search = new_search(solved.rules, is_scout: each(false, true))
+  var search = Search.new(solved.rules, each(Role.member(0), Role.scout))
   for (position, mover_wins) in solved.sample(edit rng, 60) {
     posted.goals = [Goal { position }]
     search.advance(posted, 100)

@@ -3,9 +3,7 @@
 // They work in rounds. During a round each has the same board to read, and after it they add what
 // they've found, and where they've got to.
 //
-// The judge's guesses are tuned for full endings. With a few cards against many, one bad guess can
-// take minutes to refute, and the chooser's often do better, though not always. So there a scout,
-// which follows the chooser, works beside the other searches.
+// In a lopsided position, a scout works beside the members for a while. roles.stet says why.
 import ./board { Board, Goal }
 import ./game { Position }
 import ./matching
@@ -36,7 +34,7 @@ pub fn Team.new(rules: Rules, setup: Setup) -> Team {
     rules,
     first_round: setup.first_round,
     board: Board.new(min(setup.searches, board.max_searches), setup.memo_slots),
-    seats: [Seat { search: Search.new(rules, 0) }],
+    seats: [Seat { search: Search.new(rules, :member(0)) }],
   }
 }
 
@@ -69,11 +67,11 @@ fn is_lopsided(position: Position) -> Bool {
 
 fn Team.play_round(edit self, budget: Int, has_scout: Bool) {
   while @seats.size < @board.team_size {
-    @seats.push(Seat { search: Search.new(@rules, @seats.size) })
+    @seats.push(Seat { search: Search.new(@rules, :member(@seats.size)) })
   }
 
   working = @board.team_size + Int(has_scout)
-  if @seats.size < working { @seats.push(Seat { search: Search.scout(@rules) }) }
+  if @seats.size < working { @seats.push(Seat { search: Search.new(@rules, :scout) }) }
 
   posted = @board
   @seats[..working].parallel_each((_, edit seat) => seat.search.advance(posted, budget))
