@@ -1,32 +1,12 @@
 // The hands that four moves leave, with what the search needs to know about each.
-import ./cards { Cards, Rank, Ranks }
+import ./cards { Cards }
 import ./catalog { Catalog, Kind }
-import ./game { Move }
-import ./lanes { Lane, Row, Words, batch_size, row }
+import ./game { MoveId }
+import ./lanes { Row, batch_size, row }
 import ./matching { Tally, above_each_rank, each_digit }
 import ./outline { Marks, are_links }
-import ./rules { Play, Rules }
+import ./rules { Rules }
 import ./splits { Splitter }
-
-// The number of a move: 0 for a pass, and then one for each shape at each rank.
-pub type MoveId = Size
-pub const pass: MoveId = 0
-
-pub inline fn play_id(shape: Size, rank: Rank) -> MoveId {
-  claim play_of(result) == Play { shape, rank }
-
-  1 + cards.max_ranks * shape + rank
-}
-
-// Returns none for a pass.
-pub inline fn play_of(move: MoveId) -> Play? {
-  if move == pass { return none }
-  Play { shape: (move - 1) / cards.max_ranks, rank: (move - 1) % cards.max_ranks }
-}
-
-pub fn move_of(move: MoveId) -> Move {
-  if play_of(move) is some(play) { :play(play) } else { :pass }
-}
 
 // The bytes that describe a move. Those that name a rank have 255 if they don't apply.
 pub type Fact =
@@ -52,7 +32,7 @@ pub data MoveDetails {
 
 // The cards that a move takes from its player. A pass costs none.
 pub spec fn cost_of(rules: Rules, move: MoveId) -> Cards {
-  if play_of(move) is some(play) { rules.laid(play) } else { 0 }
+  if game.play_of(move) is some(play) { rules.laid(play) } else { 0 }
 }
 
 pub spec fn have_costs(details: [MoveDetails], rules: Rules) -> Bool {
@@ -189,10 +169,4 @@ pub inline fn Batch.new(
 // Four copies of the hand that a move has already left.
 pub inline fn Batch.after(edit splitter: Splitter, left: Cards, move: MoveDetails) -> Batch {
   Batch.new(edit splitter, left, [MoveDetails { facts: move.facts }], [0; batch_size])
-}
-
-pub fn move_id(on_table: Play?) -> MoveId {
-  claim play_of(result) == on_table
-
-  if on_table is some(play) { play_id(play.shape, play.rank) } else { pass }
 }

@@ -1,6 +1,5 @@
 // Remembers what's been found out about lengths. Each position has one slot, which it takes from
 // whichever had it before.
-import ./batch
 import ./game { Position }
 import ./memo
 import ./rules { Rules }
@@ -40,7 +39,7 @@ pub fn Bounds.new(rules: Rules, max_slots: Size) -> Bounds {
 }
 
 inline fn slot_of(faced: Position, slots: Size) -> Int {
-  last_move = u64(batch.move_id(faced.on_table))
+  last_move = u64(game.move_id(faced.on_table))
   Int(memo.mix(memo.mix(faced.mover ^ (last_move <<% 40)) ^ faced.waiter).mul_high(u64(slots)))
 }
 

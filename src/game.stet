@@ -1,8 +1,34 @@
 // A position of the game, its legal moves, and where each of them leads.
-import ./cards { Cards, Ranks }
+import ./cards { Cards, Rank, Ranks }
 import ./rules { Play, Rules, is_made, made_shapes_are_held }
 
 pub type Move = pass | play(Play)
+
+// The number of a move: 0 for a pass, and then one for each shape at each rank.
+pub type MoveId = Size
+pub const pass: MoveId = 0
+
+pub inline fn play_id(shape: Size, rank: Rank) -> MoveId {
+  claim play_of(result) == Play { shape, rank }
+
+  1 + cards.max_ranks * shape + rank
+}
+
+// Returns none for a pass.
+pub inline fn play_of(move: MoveId) -> Play? {
+  if move == pass { return none }
+  Play { shape: (move - 1) / cards.max_ranks, rank: (move - 1) % cards.max_ranks }
+}
+
+pub fn move_of(move: MoveId) -> Move {
+  if play_of(move) is some(play) { :play(play) } else { :pass }
+}
+
+pub fn move_id(on_table: Play?) -> MoveId {
+  claim play_of(result) == on_table
+
+  if on_table is some(play) { play_id(play.shape, play.rank) } else { pass }
+}
 
 // The mover is the player whose turn it is, and has the lead if there's nothing on the table.
 pub data Position { mover: Cards, waiter: Cards, on_table: Play? = none }

@@ -1,8 +1,7 @@
 // Lists the search's moves by their numbers, in the order that's quickest to find them.
-import ./batch { MoveId, move_of, pass, play_id, play_of }
 import ./cards { Cards, Ranks }
 import ./catalog { Catalog, Climb, Kind, Ladder, legal_by_kinds }
-import ./game { is_legal }
+import ./game { MoveId, is_legal, move_of, pass, play_id, play_of }
 import ./rules { Play, Rules }
 
 // Replaces `moves` with those that can follow the last one. Returns true if one of them goes out.

@@ -23,7 +23,7 @@ fn essence_at(rules: Rules, position: Position) -> Essence {
 }
 
 fn essence_with(edit splitter: Splitter, moves: [MoveDetails], position: Position) -> Essence {
-  move = moves[batch.move_id(position.on_table)]
+  move = moves[game.move_id(position.on_table)]
   essence_of(edit splitter, position.mover, position.waiter, move)
 }
 

@@ -1,6 +1,6 @@
 // Numbers the positions of a proof from 1, in the order in which they come up.
-import ./batch { MoveId }
 import ./cards { Cards }
+import ./game { MoveId }
 import ./memo
 
 // A position that the loser faces, after a move of the winner's.

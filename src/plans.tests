@@ -22,7 +22,7 @@ fn is_sure_with(
 ) -> Bool {
   own = splitter.find(splitter.bonds.mark(position.mover).bonded())
   plans.draw_up(splitter.catalog, position.mover, splitter.cache[own])
-  move = moves[batch.move_id(position.on_table)]
+  move = moves[game.move_id(position.on_table)]
   rivals = Batch.after(edit splitter, position.waiter, move)
   wins = plans.wins_against(splitter.catalog, rivals)
   expect wins == (wins & 0xffff) * 0x0001_0001_0001_0001

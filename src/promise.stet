@@ -2,9 +2,10 @@
 //
 // A move's promise is a weighted sum. The weights were tuned to search the fewest positions, on
 // random deals of 12 to 20 cards a hand.
-import ./batch { Batch, MoveId }
+import ./batch { Batch }
 import ./cards { Cards, Rank }
 import ./catalog { Catalog, Kind }
+import ./game { MoveId }
 import ./lanes { Row, at, row }
 import ./matching { Tally, each_digit }
 import ./splits { Summary }

@@ -5,13 +5,12 @@
 // answers are filled in, the rest are searched for and all are numbered, the text is set, and it's
 // written. The first and the third use any number of cores.
 import parallel
-import ./batch { MoveId, move_id, pass }
 import ./cards { Cards }
 import ./chooser { Chooser }
-import ./game { Move, Position }
-import ./notation { cards_text, move_text }
+import ./game { Move, MoveId, Position, move_id, pass }
+import ./notation { move_text }
 import ./numbering { Numbering, Spot }
-import ./rules { Play, Rules }
+import ./rules { Rules }
 import ./sheet { Piece, Sheet }
 import ./solver { Solver }
 import ./strategy { Aim }
@@ -81,7 +80,7 @@ inline fn spot_of(faced: Position) -> Spot {
 }
 
 inline fn position_of(spot: Spot) -> Position {
-  Position { mover: spot.loser, waiter: spot.winner, on_table: batch.play_of(spot.last_move) }
+  Position { mover: spot.loser, waiter: spot.winner, on_table: game.play_of(spot.last_move) }
 }
 
 simd fn Page.draft(edit self, chooser: Chooser, aim: Aim) {
@@ -135,7 +134,7 @@ fn Page.settle(edit self, edit solver: Solver, aim: Aim, edit numbering: Numberi
 }
 
 fn Line.search(edit self, edit solver: Solver, aim: Aim, faced: Position) {
-  replied = faced.after(solver.rules, batch.move_of(@reply))
+  replied = faced.after(solver.rules, game.move_of(@reply))
   answer = strategy.choose(edit solver, replied, aim)
   @next = spot_of(replied.after(solver.rules, answer))
   is_necessary = strategy.is_necessary_pass(edit solver, replied, answer)
@@ -157,7 +156,7 @@ type Wording {
 
 fn Wording.new(rules: Rules, winner: Str, loser: Str) -> Wording {
   moves = List.filled_by(1 + cards.max_ranks * rules.shapes.size, id => {
-    text = match batch.play_of(id) {
+    text = match game.play_of(id) {
       none => "pass"
       some(play) if rules.fits(play) => move_text(rules, :play(play))
       some(_) => ""

@@ -45,7 +45,7 @@ inline fn Role.share(self) -> Size {
 // Says whether one of the listed moves wins without a search. Only the chooser looks for those.
 inline fn Search.has_sure_win(self, guide: Guide, hand: Cards, cause: Size) -> Bool {
   if guide is :judge { return false }
-  @chooser.sure_win(@position_at(hand, cause), @moves.map(move => batch.move_of(move))) is not none
+  @chooser.sure_win(@position_at(hand, cause), @moves.map(move => game.move_of(move))) is not none
 }
 
 // Makes a choice of each of the top frame's candidates. The highest promise is tried first.
@@ -67,14 +67,14 @@ inline fn Search.add_choices(edit self, guide: Guide, hand: Cards, matchup: Matc
       position = @position_at(hand, cause)
       opponent = @chooser.tempo.opponent(position.waiter)
       push_choices(edit @choices, @candidates, first, end, each => {
-        @chooser.promise(position, batch.move_of(each.move), opponent)
+        @chooser.promise(position, game.move_of(each.move), opponent)
       })
     }
     :chooser_order => {
       position = @position_at(hand, cause)
       ordered = @chooser.in_order(position, position.moves(@chooser.rules))
       push_choices(edit @choices, @candidates, first, end, each => {
-        -(ordered.find(batch.move_of(each.move)) else panic("a candidate isn't a legal move"))
+        -(ordered.find(game.move_of(each.move)) else panic("a candidate isn't a legal move"))
       })
     }
   }

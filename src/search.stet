@@ -5,11 +5,11 @@
 // roles.stet decides which that is.
 part roles
 
-import ./batch { Batch, MoveDetails, MoveId, pass }
+import ./batch { Batch, MoveDetails }
 import ./board { Board }
 import ./cards { Cards }
 import ./chooser { Chooser }
-import ./game { Position }
+import ./game { MoveId, Position, pass }
 import ./lanes { batch_size }
 import ./listing
 import ./losses { Findings }
@@ -51,7 +51,7 @@ spec fn Candidate.is_from(self, position: Position, rules: Rules) -> Bool {
 
 // The position that's searched when the candidate is opened with this hand to move.
 spec fn Candidate.facing(self, mover: Cards) -> Position {
-  Position { mover, waiter: @left.hand, on_table: batch.play_of(@move) }
+  Position { mover, waiter: @left.hand, on_table: game.play_of(@move) }
 }
 
 // Says whether the move hands the turn to the other player, whose cards are untouched. After a
@@ -258,7 +258,7 @@ inline fn Search.begin(edit self, board: Board, position: Position) -> Bool {
   }
 
   if position.is_over() { return false }
-  move = batch.move_id(position.on_table)
+  move = game.move_id(position.on_table)
   essence = memo.essence_of(edit @splitter, position.mover, position.waiter, @details[move])
   @candidates[0] = Candidate { essence, left: @splitter.bonds.mark(position.waiter), move }
   @candidate_count = 1
@@ -284,14 +284,14 @@ inline fn Search.open(edit self, board: Board, hand: Cards, cause: Size) -> Bool
   }
 
   // Each move that's kept is legal, and leads where the rules say.
-  claim if not result and rules.could_lie(batch.play_of(before.move)) {
+  claim if not result and rules.could_lie(game.play_of(before.move)) {
     every index in old @candidate_count..@candidate_count {
       index < @candidates.size
         and game.is_legal(
           rules,
           hand,
-          batch.play_of(before.move),
-          batch.move_of(@candidates[index].move),
+          game.play_of(before.move),
+          game.move_of(@candidates[index].move),
         )
         and @candidates[index].follows(rules, hand, before.left.hand)
     }
@@ -331,7 +331,7 @@ inline fn Search.open(edit self, board: Board, hand: Cards, cause: Size) -> Bool
 
 fn Search.position_at(self, hand: Cards, cause: Size) -> Position {
   Candidate { left, move, .. } = @candidates[cause]
-  Position { mover: hand, waiter: left.hand, on_table: batch.play_of(move) }
+  Position { mover: hand, waiter: left.hand, on_table: game.play_of(move) }
 }
 
 // Writes the listed moves that no plan is sure to beat, past the stack's top. Returns where they

@@ -8,11 +8,11 @@ fn Search.line_from(self, rules: Rules, start: Position) -> Position {
   for depth, frame in @frames {
     Candidate { move, left, .. } = @candidates[frame.cause]
     if depth > 0 {
-      expect position.moves(rules).has(batch.move_of(move))
-      position = position.after(rules, batch.move_of(move))
+      expect position.moves(rules).has(game.move_of(move))
+      position = position.after(rules, game.move_of(move))
     }
 
-    expect left.hand == position.waiter and batch.play_of(move) == position.on_table
+    expect left.hand == position.waiter and game.play_of(move) == position.on_table
   }
 
   position
@@ -24,7 +24,7 @@ fn Search.check_candidates(self, solved: Solved, position: Position) {
     @candidates[@top().first_candidate..@candidate_count].map(each => (each.move, each.left))
   for move in position.moves(solved.rules) {
     next = position.after(solved.rules, move)
-    if kept.find((batch.move_id(next.on_table), @splitter.bonds.mark(next.waiter))) is some(at) {
+    if kept.find((game.move_id(next.on_table), @splitter.bonds.mark(next.waiter))) is some(at) {
       _ = kept.remove(at)
     } else if solved.known.get(next) is some(rival_wins) {
       expect rival_wins
