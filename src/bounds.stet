@@ -1,7 +1,7 @@
 // Remembers what's been found out about lengths. Each position has one slot, which it takes from
 // whichever had it before.
 import ./game { Position }
-import ./memo
+import ./hashes
 import ./rules { Rules }
 import ./turns { is_sound, loses_within, more_turns_lose }
 
@@ -39,8 +39,8 @@ pub fn Bounds.new(rules: Rules, max_slots: Size) -> Bounds {
 }
 
 inline fn slot_of(faced: Position, slots: Size) -> Int {
-  last_move = u64(game.move_id(faced.on_table))
-  Int(memo.mix(memo.mix(faced.mover ^ (last_move <<% 40)) ^ faced.waiter).mul_high(u64(slots)))
+  hash = hashes.of_position(faced.mover, faced.waiter, game.move_id(faced.on_table))
+  Int(hash.mul_high(u64(slots)))
 }
 
 pub inline fn Bounds.prefetch(self, faced: Position) {

@@ -7,6 +7,7 @@
 import masks
 import ./batch { Batch, MoveDetails }
 import ./cards { Cards }
+import ./hashes { mix }
 import ./lanes { Row, Words, row }
 import ./matching { Tally }
 import ./outline { Bonds, Marked, Outline, SortedOutline, outlines }
@@ -126,7 +127,8 @@ pub inline fn Essences.get(self, index: Int, move: MoveDetails) -> Essence {
   waiter = @waiters[index]
   Essence {
     entry: Entry { mover: @mover, waiter, heights: lanes.part(@heights, index) },
-    tag: u32.wrap(mix(@hash ^ waiter)) +% move.tricks[Int(@has_reply(index))] *% 0x9e37_79b9,
+    tag: u32.wrap(mix(@hash ^ waiter))
+      +% move.tricks[Int(@has_reply(index))] *% hashes.short_golden_factor,
     sketch: sketch_of(@sketches.load_le64(lanes.width * index)),
   }
 }
@@ -150,12 +152,6 @@ pub inline fn essence_of(
   top_runs = splitter.summary(marked.bonded()).top_runs
   waiters = Batch.after(edit splitter, waiter, move)
   Mover.new(splitter.bonds, marked, top_runs).facing(splitter.bonds, waiters).get(0, move)
-}
-
-// The factor is 2^64 over the golden ratio.
-pub inline fn mix(word: u64) -> u64 {
-  factor = u64(0x9e37_79b9_7f4a_7c15)
-  (word *% factor) ^ word.mul_high(factor)
 }
 
 // Says whether the other mover must lose if this one does, given the same trick.

@@ -1,7 +1,7 @@
 // Numbers the positions of a proof from 1, in the order in which they come up.
 import ./cards { Cards }
 import ./game { MoveId }
-import ./memo
+import ./hashes
 
 // A position that the loser faces, after a move of the winner's.
 pub data Spot { loser: Cards, winner: Cards, last_move: MoveId }
@@ -13,9 +13,7 @@ pub type Numbering { pub readonly spots: List<Spot> = [], slots: List<u64> = Lis
 
 pub fn Numbering.new() -> Numbering { Numbering {} }
 
-inline fn Spot.hash_code(self) -> u64 {
-  memo.mix(memo.mix(@loser ^ (u64(@last_move) <<% 40)) ^ @winner)
-}
+inline fn Spot.hash_code(self) -> u64 { hashes.of_position(@loser, @winner, @last_move) }
 
 inline fn Numbering.home(self, hash: u64) -> Int { Int(hash & u64(@slots.size - 1)) }
 

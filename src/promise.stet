@@ -6,6 +6,7 @@ import ./batch { Batch }
 import ./cards { Cards, Rank }
 import ./catalog { Catalog, Kind }
 import ./game { MoveId }
+import ./hashes
 import ./lanes { Row, at, row }
 import ./matching { Tally, each_digit }
 import ./splits { Summary }
@@ -50,7 +51,7 @@ type Weights = [i16; factor_count]
 // How often a hand has won and lost in this search, just after its player moved.
 data Record { wins: u16 = 0, losses: u16 = 0 }
 
-const record_bits = 14
+const record_count = 1 << 14
 
 // What a move is worth by itself, when following and when leading.
 data MoveValue { worth: [i16; 2], rank: Rank, is_play: Bool, is_single: Bool }
@@ -80,7 +81,7 @@ fn Judge.weighted(catalog: Catalog, weights: [Weights; 2]) -> Judge {
     }
   }
 
-  Judge { weights, moves, records: List.filled(1 << record_bits, Record {}) }
+  Judge { weights, moves, records: List.filled(record_count, Record {}) }
 }
 
 inline fn weigh(weights: Weights, factor: Factor, amount: Int) -> Int {
@@ -211,6 +212,4 @@ pub inline fn Judge.learn(edit self, left: Cards, has_won: Bool) {
   record.losses = record.losses.saturating_add(u16(not has_won))
 }
 
-inline fn record_place(hand: Cards) -> Int {
-  Int((hand *% 0x9e37_79b9_7f4a_7c15) >> (64 - record_bits))
-}
+inline fn record_place(hand: Cards) -> Int { hashes.place_of_hand(hand, record_count) }

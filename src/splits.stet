@@ -4,6 +4,7 @@
 // cards there, so what's found is cached, and is worked out from what's cached for fewer cards.
 import ./cards { Cards, Copies, Rank }
 import ./catalog { Catalog, Climb, Kind }
+import ./hashes
 import ./lanes { Row }
 import ./matching { Tally, below_each_rank }
 import ./outline { Bonds }
@@ -118,8 +119,7 @@ inline fn Splitter.singles_in(self, hand: Cards) -> Cards {
 
 // Returns where the splits of a hand's bonded cards are in the cache, until the next call.
 pub inline fn Splitter.find(edit self, bonded: Cards) -> Size {
-  // Only the product's top bits depend on every rank.
-  place = Int((bonded *% 0x9e37_79b9_7f4a_7c15).mul_high(u64(@cache.size)))
+  place = hashes.place_of_hand(bonded, @cache.size)
   if @cache[place].bonded != bonded { @fill(place, bonded) }
   place
 }
