@@ -1,9 +1,8 @@
 // The hands that four moves leave, with what the search needs to know about each.
-import ./cards { Cards }
+import ./cards { Cards, Tally, above_each_rank, each_digit }
 import ./catalog { Catalog, Kind }
 import ./game { MoveId }
 import ./lanes { Row, batch_size, row }
-import ./matching { Tally, above_each_rank, each_digit }
 import ./outline { Marks, are_links }
 import ./rules { Rules }
 import ./splits { Splitter }

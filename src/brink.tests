@@ -2,8 +2,7 @@
 // where it has nothing to spare, and random deals are seldom that close.
 import random
 import ./cards { Cards }
-import ./matching
-import ./model { Game, Kind, Laid, State }
+import ./model { Kind, Laid, State }
 import ./plain { Solved }
 import ./rules { Play }
 
@@ -89,7 +88,7 @@ pub fn Brink.close_calls(
       next.rival = @changed(edit rng, next.rival, kind)
     }
 
-    if matching.total(next.own) + matching.total(next.rival) > 24 { continue }
+    if cards.total(next.own) + cards.total(next.rival) > 24 { continue }
     is_still_sure = is_sure(next)
     if is_still_sure != was_sure {
       _ = calls.push_unique(if was_sure { contest } else { next })

@@ -131,6 +131,49 @@ pub inline fn run_starts(hand: Cards, joins: Ranks, copies: Copies, length: RunL
   starts
 }
 
+const low_halves: u64 = 0x0f0f_0f0f_0f0f_0f0f
+const one_in_each_byte: u64 = 0x0101_0101_0101_0101
+
+// A byte for each rank.
+pub type Tally = [u8; max_ranks]
+
+inline fn tally(even: u64, odd: u64) -> Tally {
+  var halves = [u8(0); max_ranks], bytes = [u8(0); max_ranks]
+  halves.store_le64(0, even)
+  halves.store_le64(8, odd)
+  for rank in 0..max_ranks { bytes[rank] = halves[rank / 2 + 8 * (rank % 2)] }
+  bytes
+}
+
+// Returns the number of cards at or below each even rank, and each odd one.
+inline fn running_total(hand: Cards) -> (u64, u64) {
+  odd = (hand >> 4) & low_halves
+  through_odd = ((hand & low_halves) + odd) *% one_in_each_byte
+  (through_odd - odd, through_odd)
+}
+
+// Returns how many cards the hand has.
+pub inline fn total(hand: Cards) -> Int { Int(running_total(hand).1 >> 56) }
+
+// These two count the cards that are higher, or lower, than each rank.
+pub inline fn above_each_rank(hand: Cards) -> Tally {
+  (even, odd) = running_total(hand)
+  whole = (odd >> 56) * one_in_each_byte
+  tally(whole - even, whole - odd)
+}
+
+pub inline fn below_each_rank(hand: Cards) -> Tally {
+  (even, odd) = running_total(hand)
+  tally(odd <<% 8, even)
+}
+
+// Returns the four bits of each rank.
+pub inline fn each_digit(word: u64) -> Tally {
+  claim every rank in 0..16 { result[rank] == (word >> (4 * rank)) & 15 }
+
+  tally(word & low_halves, (word >> 4) & low_halves)
+}
+
 pub spec fn is_rank_set(ranks: Ranks) -> Bool { ranks & ~all_ranks == 0 }
 pub spec fn is_packed(cards: Cards) -> Bool { cards & all_ranks == 0 }
 

@@ -1,7 +1,6 @@
 // The rules' shapes, laid out for the search, which lists the plays of millions of hands.
 import ./cards { Cards, Copies, Rank, Ranks, RunLength }
 import ./game { Move, Position, add_plays, is_legal }
-import ./matching
 import ./rules { Play, Rules }
 
 pub const slot_count = 16
@@ -282,7 +281,7 @@ fn kind_of(rules: Rules, index: Size) -> Kind {
     :named(pattern, lowest) => (1, 1, pattern << (4 * lowest))
   }
 
-  size = u8(matching.total(shape.pattern))
+  size = u8(cards.total(shape.pattern))
   Kind { shape: index, tier: shape.tier, pattern: shape.pattern, copies, length, named, size }
 }
 

@@ -1,7 +1,7 @@
 // Which of several moves the report shows. It takes the plainest win, or the closest try.
+import ./cards
 import ./catalog { Catalog }
 import ./game { Move, Position }
-import ./matching
 import ./rules { Rules }
 import ./tempo { Opponent, Tempo }
 
@@ -86,6 +86,6 @@ pub fn Chooser.promise(self, position: Position, move: Move, opponent: Opponent)
   margin = @margin(position, move, opponent)
   :play(play) = move else return 8 * margin - 16
   shape = @rules.shapes[play.shape]
-  extra_cards = matching.total(shape.pattern) - 1
+  extra_cards = cards.total(shape.pattern) - 1
   8 * margin + 2 * extra_cards - play.rank - if shape.tier > 0 { 17 } else { 0 }
 }

@@ -5,7 +5,7 @@
 // vectors.
 part proofs/sorting
 
-import ./matching { Tally }
+import ./cards { Tally }
 
 pub const batch_size = 4
 pub const width = 16

@@ -3,9 +3,9 @@
 //
 // The shortcuts of search.stet only keep who wins, and not how soon, so none of them is used here.
 import ./bounds { Bounds }
+import ./cards
 import ./catalog { Catalog }
 import ./game { Move, Position }
-import ./matching
 import ./rules { Rules }
 import ./shedding { Shedder, moves_stay_sound, needs, waiters_shed }
 import ./turns { is_sound, loses_in, loses_within, next, wins_in, wins_within }
@@ -91,7 +91,7 @@ pub fn Lengths.turns_to_lose(edit self, faced: Position) -> Int {
 
 // No win is this long, since each turn is a play, or a pass on one of the other player's.
 fn turn_limit(position: Position) -> Int {
-  matching.total(position.mover) + matching.total(position.waiter) + 1
+  cards.total(position.mover) + cards.total(position.waiter) + 1
 }
 
 fn Lengths.wins_within(edit self, position: Position, turns: Int) -> Bool {

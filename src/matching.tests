@@ -1,3 +1,5 @@
+import ./cards { Cards, above_each_rank, below_each_rank }
+
 fn pairs(higher: Cards, lower: Cards) -> Int {
   most_pairs(above_each_rank(higher), below_each_rank(lower))
 }
@@ -16,7 +18,7 @@ fn plain_pairs(higher: Cards, lower: Cards) -> Int {
 
 test "a tie beats nothing, and the fullest hands don't overflow a byte" {
   expect pairs(0x30, 0x30) == 0 and pairs(0x30, 0x02) == 2 and pairs(0, 0x11) == 0
-  expect total(0x7777_7777_7777_7777) == 112
+  expect cards.total(0x7777_7777_7777_7777) == 112
   expect pairs(0x7777_7777_7777_7777, 0x7777_7777_7777_7777) == 105
 }
 

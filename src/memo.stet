@@ -6,10 +6,9 @@
 // the winner's, since the winner keeps every move and the loser gains none.
 import masks
 import ./batch { Batch, MoveDetails }
-import ./cards { Cards }
+import ./cards { Cards, Tally }
 import ./hashes { mix }
 import ./lanes { Row, Words, row }
-import ./matching { Tally }
 import ./outline { Bonds, Marked, Outline, SortedOutline, outlines }
 import ./rules { Rules }
 import ./splits { Splitter }

@@ -5,9 +5,8 @@
 // follow those links. Neighbors that aren't in a run get no link, so more hands share an outline.
 part proofs/closing, proofs/gaps, proofs/keys, proofs/links
 
-import ./cards { Cards, Copies, Ranks, RunLength }
+import ./cards { Cards, Copies, Ranks, RunLength, Tally }
 import ./lanes { Words }
-import ./matching { Tally }
 import ./rules { Rules, Shape }
 
 // The count of each rank that's held, with its link.
@@ -331,8 +330,8 @@ pub inline fn Bonds.sorted_outline(self, marked: Marked) -> SortedOutline {
 
   Marked { hand, links, named } = marked
   pinned = @pinned_ranks(named)
-  digits = matching.each_digit(hand | links)
-  is_linked = matching.each_digit(marked.linked() >> 3)
+  digits = cards.each_digit(hand | links)
+  is_linked = cards.each_digit(marked.linked() >> 3)
   keys = sort_keys(digits, is_linked, pinned)
   in_order = lanes.sorted(keys)
   ranks = tally(place => in_order[place] & 15)

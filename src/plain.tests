@@ -1,8 +1,8 @@
 // A search with no shortcuts, for deals that are too large for the model. It tries the moves that
 // game.stet lists, and remembers each position exactly as it is.
 import random
+import ./cards
 import ./game { Position }
-import ./matching
 import ./model { Game, State }
 import ./rules { Rules }
 
@@ -32,7 +32,7 @@ fn Solved.search(edit self, position: Position, limit: Int) -> Bool {
 
   // Plays that shed many cards tend to be the quickest to win.
   nexts = position.moves(@rules).map(move => position.after(@rules, move))
-  wins = nexts.sorted_by(next => matching.total(next.waiter)).any(next => not @search(next, limit))
+  wins = nexts.sorted_by(next => cards.total(next.waiter)).any(next => not @search(next, limit))
   @known[position] = wins
   wins
 }
@@ -50,7 +50,7 @@ pub fn Solved.mover_wins_within(edit self, position: Position, positions: Int) -
 // the end, so half of these are the ones with the most cards.
 pub fn Solved.sample(self, edit rng: random.Rng, most: Size) -> List<(Position, Bool)> {
   var fullest = @known.map((position, wins) => (position, wins))
-  fullest.sort_by_int(((each, _)) => -matching.total(each.mover) - matching.total(each.waiter))
+  fullest.sort_by_int(((each, _)) => -cards.total(each.mover) - cards.total(each.waiter))
   others = fullest.split_off(min(most / 2, fullest.size))
   fullest + rng.sample(others, min(most / 2, others.size))
 }

@@ -12,7 +12,6 @@ import ./batch { Batch }
 import ./cards { Cards, Rank }
 import ./catalog { Catalog }
 import ./lanes { Row, at, row }
-import ./matching
 import ./splits { Splits, Total, runs_listed, ways_kept }
 
 const plan_count = 16
@@ -74,7 +73,7 @@ inline fn by_way(ways: Row, place: Int) -> Lanes {
 
 // Replaces the plans with those for this hand.
 pub inline fn Plans.draw_up(edit self, catalog: Catalog, hand: Cards, found: Splits) {
-  free = matching.each_digit(hand - found.bonded)
+  free = cards.each_digit(hand - found.bonded)
   packed = row(lane => found.ways[(lane & 48) + lane % lanes.width / 2])
   counts = row(lane => {
     free[lane % lanes.width] | if lane % 2 == 0 { packed[lane] & 15 } else { packed[lane] >> 4 }

@@ -1,7 +1,8 @@
 import random
 import ./brink { Brink, Contest }
+import ./cards { above_each_rank, below_each_rank }
 import ./game { Position }
-import ./matching { above_each_rank, below_each_rank }
+import ./matching
 import ./model { State }
 import ./plain { Deal }
 import ./puzzle
@@ -96,7 +97,7 @@ test "the fullest hands don't overflow a lane" (mover: [u8; 8], waiter: [u8; 8],
   threats = matching.most_pairs(above_each_rank(rival), below_each_rank(planner))
   threats_but_lowest = matching.most_pairs(above_each_rank(rival), below_each_rank(planner - low))
   expect is_sure(rules, Position { mover: planner, waiter: rival })
-    == (stoppers >= threats or min(stoppers, matching.total(planner) - 1) >= threats_but_lowest)
+    == (stoppers >= threats or min(stoppers, cards.total(planner) - 1) >= threats_but_lowest)
 }
 
 // A card that went uncounted would never be seen as a threat.
@@ -120,7 +121,7 @@ test "each plan accounts for every card" (seed: u64) {
           + 2 * Int(plans.pairs.count[plan])
           + in_sets
           + overriding.sum()
-        == matching.total(outside_runs)
+        == cards.total(outside_runs)
       expect Int(plans.overrides[plan]) == Int(way.overrides) + overriding.size
       expect plans.unlisted[plan] == way.unlisted
         and plans.runs.map(runs => runs[plan]) == way.runs[..]

@@ -3,12 +3,11 @@
 // A move's promise is a weighted sum. The weights were tuned to search the fewest positions, on
 // random deals of 12 to 20 cards a hand.
 import ./batch { Batch }
-import ./cards { Cards, Rank }
+import ./cards { Cards, Rank, Tally, each_digit }
 import ./catalog { Catalog, Kind }
 import ./game { MoveId }
 import ./hashes
 import ./lanes { Row, at, row }
-import ./matching { Tally, each_digit }
 import ./splits { Summary }
 
 // The first sixteen are lanes of `features`, and are about the hand that the move leaves. "A over

@@ -17,7 +17,7 @@ type Guide =
 // The plans and the judge know too little about a very large hand, so the chooser takes over.
 inline fn Role.guide(self, hand: Cards) -> Guide {
   match self {
-    :member(_) if matching.total(hand) <= splits.most_cards_tried => :judge
+    :member(_) if cards.total(hand) <= splits.most_cards_tried => :judge
     :member(_) => :chooser_promise
     :scout => :chooser_order
   }

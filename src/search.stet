@@ -7,13 +7,12 @@ part roles
 
 import ./batch { Batch, MoveDetails }
 import ./board { Board }
-import ./cards { Cards }
+import ./cards { Cards, Tally }
 import ./chooser { Chooser }
 import ./game { MoveId, Position, pass }
 import ./lanes { batch_size }
 import ./listing
 import ./losses { Findings }
-import ./matching { Tally }
 import ./memo { Essence, Memo, Mover }
 import ./outline { Marked }
 import ./plans { Plans }

@@ -2,11 +2,10 @@
 //
 // Only the bonded ranks matter, which are those of such combinations. Many hands have the same
 // cards there, so what's found is cached, and is worked out from what's cached for fewer cards.
-import ./cards { Cards, Copies, Rank }
+import ./cards { Cards, Copies, Rank, Tally, below_each_rank }
 import ./catalog { Catalog, Climb, Kind }
 import ./hashes
 import ./lanes { Row }
-import ./matching { Tally, below_each_rank }
 import ./outline { Bonds }
 import ./rules { Rules }
 
@@ -156,7 +155,7 @@ simd fn Splitter.fill(edit self, place: Size, bonded: Cards) {
     has_override = has_override or kind.tier > 0
   }
 
-  if matching.total(bonded) <= most_cards_tried {
+  if cards.total(bonded) <= most_cards_tried {
     @add_ways(edit found, edit tidiest, cards.only(bonded, cards.one_rank(rank)), none)
     for shape in openers {
       @add_ways(edit found, edit tidiest, 0, copy @catalog.kinds[shape])
@@ -166,7 +165,7 @@ simd fn Splitter.fill(edit self, place: Size, bonded: Cards) {
     @add_ways(edit found, edit tidiest, 0, copy @catalog.kinds[longest])
     found.summary.fewest_singles = [0; cards.max_ranks]
     found.summary.total(:fewest_plays) = 1
-    found.summary.total(:most_overrides) = if has_override { u8(matching.total(bonded)) } else { 0 }
+    found.summary.total(:most_overrides) = if has_override { u8(cards.total(bonded)) } else { 0 }
   }
 
   for index in 0..ways_kept {
@@ -174,7 +173,7 @@ simd fn Splitter.fill(edit self, place: Size, bonded: Cards) {
   }
 
   best = tidiest.ways[0]
-  (counts, left) = (matching.each_digit(bonded), matching.each_digit(best.rest))
+  (counts, left) = (cards.each_digit(bonded), cards.each_digit(best.rest))
   for at in 0..cards.max_ranks { found.summary.counts[at] = counts[at] | (left[at] <<% 4) }
   found.summary.total(:tidiest_plays) = best.plays
   found.summary.total(:least_clutter) = best.clutter

@@ -5,8 +5,8 @@
 //
 // In a lopsided position, a scout works beside the members for a while. roles.stet says why.
 import ./board { Board, Goal }
+import ./cards
 import ./game { Position }
-import ./matching
 import ./rules { Rules }
 import ./search { Search }
 
@@ -60,7 +60,7 @@ pub fn Team.movers_win(edit self, positions: [Position]) -> List<Bool> {
 }
 
 fn is_lopsided(position: Position) -> Bool {
-  (mover, waiter) = (matching.total(position.mover), matching.total(position.waiter))
+  (mover, waiter) = (cards.total(position.mover), cards.total(position.waiter))
   (many, few) = (max(mover, waiter), min(mover, waiter))
   many > full_hand and many >= 2 * few
 }

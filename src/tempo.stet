@@ -15,8 +15,8 @@
 //
 // Splitting a high set makes stoppers, and breaking up a low one makes threats, so several
 // divisions are tried. Threats may be overcounted and stoppers undercounted, but never the reverse.
-import ./cards { Cards, Copies, Ranks }
-import ./matching { Tally, above_each_rank, below_each_rank, most_pairs }
+import ./cards { Cards, Copies, Ranks, Tally, above_each_rank, below_each_rank }
+import ./matching { most_pairs }
 import ./outline { Bonds }
 import ./rules { Play, Rules }
 
@@ -64,7 +64,7 @@ pub inline fn Tempo.opponent(self, hand: Cards) -> Opponent {
     shape = @rules.shapes[index]
     starts = @rules.starts(shape, hand)
     if starts == 0 { continue }
-    override_count += matching.total(cards.only(hand, starts)) / cards.count(shape.pattern, 0)
+    override_count += cards.total(cards.only(hand, starts)) / cards.count(shape.pattern, 0)
   }
 
   Opponent {
@@ -128,7 +128,7 @@ inline fn Tempo.tidiest_run(self, hand: Cards) -> Play? {
 // Each rank that's held counts 2, and a lone card counts 1 more.
 inline fn clutter(hand: Cards) -> Int {
   held = cards.ranks_with(hand, 1) >> 3
-  matching.total(3 * held - (cards.ranks_with(hand, 2) >> 3))
+  cards.total(3 * held - (cards.ranks_with(hand, 2) >> 3))
 }
 
 // Divides the hand into sets and singles, and then splits the sets one at a time from the top.
