@@ -174,6 +174,12 @@ pub inline fn each_digit(word: u64) -> Tally {
   tally(word & low_halves, (word >> 4) & low_halves)
 }
 
+// Guesses how awkward a hand is to play out. Each rank that's held counts 2, and a lone card counts
+// 1 more.
+pub inline fn clutter(hand: Cards) -> Int {
+  3 * ranks_with(hand, 1).count_ones() - ranks_with(hand, 2).count_ones()
+}
+
 pub spec fn is_rank_set(ranks: Ranks) -> Bool { ranks & ~all_ranks == 0 }
 pub spec fn is_packed(cards: Cards) -> Bool { cards & all_ranks == 0 }
 

@@ -17,3 +17,8 @@ test "a run stops at a break, and doesn't wrap around" {
   expect run_starts(0x1000_0000_0000_0001, all_ranks, 1, 2) == 0
   expect run_starts(0x7777_7777_7777_7777, all_ranks, 7, 16) == one_rank(0)
 }
+
+test "a lone card is more clutter than a set of any size" {
+  expect clutter(0) == 0 and clutter(0x100) == 3 and clutter(0x20) == 2 and clutter(0x7) == 2
+  expect clutter(0x1111_1111_1111_1111) == 48
+}

@@ -128,11 +128,6 @@ pub inline fn Splitter.summary(edit self, bonded: Cards) -> Summary {
   @cache[place].summary
 }
 
-// Each rank that's held counts 2, and a lone card counts 1 more.
-inline fn clutter(hand: Cards) -> Int {
-  3 * cards.ranks_with(hand, 1).count_ones() - cards.ranks_with(hand, 2).count_ones()
-}
-
 // Either some combination starts at the lowest rank, or that rank's cards are left over.
 simd fn Splitter.fill(edit self, place: Size, bonded: Cards) {
   if bonded == 0 {
@@ -215,7 +210,7 @@ inline fn Splitter.add_ways(
   for index in 0..ways_kept {
     var way = smaller.way(index)
     way.rest += freed
-    way.clutter += u8(clutter(freed))
+    way.clutter += u8(cards.clutter(freed))
     if opener is some(kind) { way.add(kind, rank) }
     if not tidiest.offer(way) { break }
   }

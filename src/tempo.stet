@@ -108,7 +108,7 @@ inline fn Tempo.is_beatable(self, play: Play, opponent: Opponent) -> Bool {
 
 // Returns the run that leaves the least clutter, if any is worth a turn.
 inline fn Tempo.tidiest_run(self, hand: Cards) -> Play? {
-  var best: Play? = none, least = clutter(hand) - 2
+  var best: Play? = none, least = cards.clutter(hand) - 2
   var missing: Cards = u64.max_value()
   for index in @runs {
     // If the hand lacks a run, it lacks the longer ones that follow it in the rules.
@@ -117,18 +117,12 @@ inline fn Tempo.tidiest_run(self, hand: Cards) -> Play? {
     starts = @rules.starts(shape, hand)
     if starts == 0 { missing = shape.pattern }
     cards.each_rank(starts, rank => {
-      left = clutter(hand - (shape.pattern << (4 * rank)))
+      left = cards.clutter(hand - (shape.pattern << (4 * rank)))
       if left < least { (best, least) = (Play { shape: index, rank }, left) }
     })
   }
 
   best
-}
-
-// Each rank that's held counts 2, and a lone card counts 1 more.
-inline fn clutter(hand: Cards) -> Int {
-  held = cards.ranks_with(hand, 1) >> 3
-  cards.total(3 * held - (cards.ranks_with(hand, 2) >> 3))
 }
 
 // Divides the hand into sets and singles, and then splits the sets one at a time from the top.
