@@ -1,7 +1,7 @@
 // A puzzle's position, written as a puzzle of its own, without the ranks that have gone.
-import ./ladder { Ladder }
 import ./notation { Mistake, cards_text, move_text }
 import ./puzzle { Definition, Puzzle }
+import ./ranking { Ranking }
 
 pub fn text(puzzle: Puzzle) -> Text {
   claim fails == puzzle.start.is_over()
@@ -11,9 +11,9 @@ pub fn text(puzzle: Puzzle) -> Text {
     fail Mistake { message: "{players[1]} has already won, so there's no ending to print" }
   }
 
-  ladder = Ladder.new(rules, start)
-  rank_names = ladder.ranks.map(rank => rules.rank_names[rank])
-  var lines = "ranks: {ladder.text(rules)}\n"
+  ranking = Ranking.new(rules, start)
+  rank_names = ranking.ranks.map(rank => rules.rank_names[rank])
+  var lines = "ranks: {ranking.text(rules)}\n"
   for definition in definitions {
     if not names_other_ranks(definition, rank_names) { lines.add(definition_line(definition)) }
   }

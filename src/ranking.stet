@@ -1,12 +1,12 @@
 // The ranks that are still in play, numbered afresh from 0, for an ending's own `ranks:` line.
-part proofs/ladder
+part proofs/ranking
 
 import ./cards { Cards, Copies, Rank, Ranks, RunLength }
 import ./game { Position }
 import ./rules { Rules }
 
-// Each place on the ladder has one of the puzzle's ranks, from low to high.
-pub data Ladder {
+// Each place in the ranking has one of the puzzle's ranks, from low to high.
+pub data Ranking {
   ranks: List<Rank>,
   joins: Ranks,  // The places from which a run may go on to the next.
 }
@@ -23,16 +23,16 @@ spec fn is_rising(ranks: [Rank]) -> Bool {
   }
 }
 
-// What a run is, to someone who only sees the ladder.
-spec fn Ladder.has_run(self, hand: Cards, copies: Int, length: Int, start: Int) -> Bool {
+// What a run is, to someone who only sees the ranking.
+spec fn Ranking.has_run(self, hand: Cards, copies: Int, length: Int, start: Int) -> Bool {
   0 <= start and start + length <= @ranks.size <= 16 and every place in start..start + length {
     cards.count(hand, @ranks[place]) >= copies
       and (place == start + length - 1 or cards.has(@joins, place))
   }
 }
 
-// Says whether the hand has just the sets and runs on the ladder that it has under the rules.
-spec fn Ladder.keeps_runs(self, rules: Rules, hand: Cards) -> Bool {
+// Says whether the hand has just the sets and runs in the ranking that it has under the rules.
+spec fn Ranking.keeps_runs(self, rules: Rules, hand: Cards) -> Bool {
   every shape in rules.shapes {
     if shape.form is :run(copies, length) {
       every place, rank in @ranks {
@@ -44,7 +44,7 @@ spec fn Ladder.keeps_runs(self, rules: Rules, hand: Cards) -> Bool {
 }
 
 // Says whether each of the rules' breaks is still there, if it has a rank on each side.
-spec fn Ladder.keeps_breaks(self, rules: Rules) -> Bool {
+spec fn Ranking.keeps_breaks(self, rules: Rules) -> Bool {
   @ranks.size <= 16 and every place in 1..@ranks.size {
     if cards.has(@joins, place - 1) {
       every rank in @ranks[place - 1]..@ranks[place] { cards.has(rules.joins, rank) }
@@ -52,7 +52,7 @@ spec fn Ladder.keeps_breaks(self, rules: Rules) -> Bool {
   }
 }
 
-pub fn Ladder.new(rules: Rules, position: Position) -> Ladder {
+pub fn Ranking.new(rules: Rules, position: Position) -> Ranking {
   claim is_rising(result.ranks)
   claim every rank in 0..16 { result.ranks.has(rank) == is_in_play(rules, position, rank) }
   claim result.keeps_breaks(rules)
@@ -63,15 +63,15 @@ pub fn Ladder.new(rules: Rules, position: Position) -> Ladder {
   ranks = ranks_in_play(rules, position)
   (mover, waiter) = (renumbered(position.mover, ranks), renumbered(position.waiter, ranks))
   var joins = old_joins(rules.joins, ranks)
-  proof old_joins_keep_runs(Ladder { ranks, joins }, rules, position.mover)
-  proof old_joins_keep_runs(Ladder { ranks, joins }, rules, position.waiter)
+  proof old_joins_keep_runs(Ranking { ranks, joins }, rules, position.mover)
+  proof old_joins_keep_runs(Ranking { ranks, joins }, rules, position.waiter)
 
   // Closing a gap could make a run out of cards that weren't neighbors. Such a gap becomes a break.
   for place in 1..ranks.size {
     // Each gap starts as a break, which keeps the runs, and is only closed if they're still kept.
-    invariant Ladder { ranks, joins }.keeps_runs(rules, position.mover)
-      and Ladder { ranks, joins }.keeps_runs(rules, position.waiter)
-    invariant Ladder { ranks, joins }.keeps_breaks(rules)
+    invariant Ranking { ranks, joins }.keeps_runs(rules, position.mover)
+      and Ranking { ranks, joins }.keeps_runs(rules, position.waiter)
+    invariant Ranking { ranks, joins }.keeps_breaks(rules)
 
     closed = joins | cards.one_rank(place - 1)
     if is_unbroken(rules.joins, ranks[place - 1], ranks[place])
@@ -84,7 +84,7 @@ pub fn Ladder.new(rules: Rules, position: Position) -> Ladder {
     }
   }
 
-  Ladder { ranks, joins }
+  Ranking { ranks, joins }
 }
 
 fn ranks_in_play(rules: Rules, position: Position) -> List<Rank> {
@@ -159,7 +159,7 @@ fn has_same_plays(rules: Rules, hand: Cards, joins: Ranks, other_joins: Ranks) -
 }
 
 // Returns the words of the `ranks:` line.
-pub fn Ladder.text(self, rules: Rules) -> Text {
+pub fn Ranking.text(self, rules: Rules) -> Text {
   var words = List<Str>()
   for place, rank in @ranks {
     if place > 0 and not cards.has(@joins, place - 1) { words.push("|") }

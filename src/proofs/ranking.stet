@@ -1,5 +1,5 @@
-// Why a hand has the same runs on the ladder as it had before.
-part of ladder
+// Why a hand has the same runs in the ranking as it had before.
+part of ranking
 
 spec fn is_renumbered(moved: Cards, hand: Cards, ranks: [Rank]) -> Bool {
   every place in 0..16 {
@@ -49,63 +49,64 @@ proof fn sets_one_count(hand: Cards, place: Rank, copies: Int) {
   } by bits
 }
 
-// A run is its lowest rank, joined to a shorter run. That's so both on the ladder and off it.
+// A run is its lowest rank, joined to a shorter run. That's so both in the ranking and under the
+// rules.
 proof fn old_joins_keep_run(
-  ladder: Ladder,
+  ranking: Ranking,
   joins: Ranks,
   hand: Cards,
   copies: Copies,
   length: RunLength,
   place: Size,
 ) {
-  require is_rising(ladder.ranks),
-    has_all_ranks(ladder.ranks, hand),
-    are_old_joins(ladder.joins, joins, ladder.ranks),
-    place < ladder.ranks.size
-  claim ladder.has_run(hand, copies, length, place)
-    == cards.is_run(hand, joins, copies, length, ladder.ranks[place])
+  require is_rising(ranking.ranks),
+    has_all_ranks(ranking.ranks, hand),
+    are_old_joins(ranking.joins, joins, ranking.ranks),
+    place < ranking.ranks.size
+  claim ranking.has_run(hand, copies, length, place)
+    == cards.is_run(hand, joins, copies, length, ranking.ranks[place])
   decreases length
 
   if length > 1 {
-    rank = ladder.ranks[place]
+    rank = ranking.ranks[place]
     prove cards.is_run(hand, joins, copies, length, rank)
       == (cards.count(hand, rank) >= copies
         and cards.has(joins, rank)
         and cards.is_run(hand, joins, copies, length - 1, rank + 1))
-    prove if cards.is_run(hand, joins, copies, length, rank) { ladder.ranks.has(rank + 1) }
+    prove if cards.is_run(hand, joins, copies, length, rank) { ranking.ranks.has(rank + 1) }
 
-    if place + 1 < ladder.ranks.size {
-      old_joins_keep_run(ladder, joins, hand, copies, length - 1, place + 1)
+    if place + 1 < ranking.ranks.size {
+      old_joins_keep_run(ranking, joins, hand, copies, length - 1, place + 1)
     }
   }
 }
 
-proof fn old_joins_keep_runs(ladder: Ladder, rules: Rules, hand: Cards) {
-  require is_rising(ladder.ranks),
-    has_all_ranks(ladder.ranks, hand),
-    are_old_joins(ladder.joins, rules.joins, ladder.ranks)
-  claim ladder.keeps_runs(rules, hand)
+proof fn old_joins_keep_runs(ranking: Ranking, rules: Rules, hand: Cards) {
+  require is_rising(ranking.ranks),
+    has_all_ranks(ranking.ranks, hand),
+    are_old_joins(ranking.joins, rules.joins, ranking.ranks)
+  claim ranking.keeps_runs(rules, hand)
 
   prove every copies in 1..8 {
     every length in 1..17 {
-      every place in 0..ladder.ranks.size {
-        ladder.has_run(hand, copies, length, place)
-          == cards.is_run(hand, rules.joins, copies, length, ladder.ranks[place])
+      every place in 0..ranking.ranks.size {
+        ranking.has_run(hand, copies, length, place)
+          == cards.is_run(hand, rules.joins, copies, length, ranking.ranks[place])
       }
     }
   } by {
-    old_joins_keep_run(ladder, rules.joins, hand, copies, length, place)
+    old_joins_keep_run(ranking, rules.joins, hand, copies, length, place)
   }
 }
 
-// A run on the ladder is a run of the renumbered hand.
-proof fn runs_are_renumbered(ladder: Ladder, hand: Cards, moved: Cards) {
-  require ladder.ranks.size <= 16, is_renumbered(moved, hand, ladder.ranks)
+// A run in the ranking is a run of the renumbered hand.
+proof fn runs_are_renumbered(ranking: Ranking, hand: Cards, moved: Cards) {
+  require ranking.ranks.size <= 16, is_renumbered(moved, hand, ranking.ranks)
   claim every copies in 1..8 {
     every length in 1..17 {
       every place in 0..16 {
-        ladder.has_run(hand, copies, length, place)
-          == cards.is_run(moved, ladder.joins, copies, length, place)
+        ranking.has_run(hand, copies, length, place)
+          == cards.is_run(moved, ranking.joins, copies, length, place)
       }
     }
   }
@@ -122,9 +123,9 @@ proof fn closing_keeps_runs(
   require ranks.size <= 16,
     is_renumbered(moved, hand, ranks),
     are_same_runs(rules, moved, joins, closed),
-    Ladder { ranks, joins }.keeps_runs(rules, hand)
-  claim Ladder { ranks, joins: closed }.keeps_runs(rules, hand)
+    Ranking { ranks, joins }.keeps_runs(rules, hand)
+  claim Ranking { ranks, joins: closed }.keeps_runs(rules, hand)
 
-  runs_are_renumbered(Ladder { ranks, joins }, hand, moved)
-  runs_are_renumbered(Ladder { ranks, joins: closed }, hand, moved)
+  runs_are_renumbered(Ranking { ranks, joins }, hand, moved)
+  runs_are_renumbered(Ranking { ranks, joins: closed }, hand, moved)
 }

@@ -3,7 +3,7 @@ import ./puzzle
 // Returns the ranks that are left of a puzzle with these ranks, single cards and these other lines.
 fn ranks_left(ranks: Str, lines: Str) -> Text {
   read = puzzle.parse("ranks: {ranks}\nallow single: set 1\n{lines}")
-  Ladder.new(read.rules, read.start).text(read.rules)
+  Ranking.new(read.rules, read.start).text(read.rules)
 }
 
 test "only the ranks in a hand or on the table are left" {
