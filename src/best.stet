@@ -2,10 +2,11 @@
 import ./game { Move, Position }
 import ./lengths { Win }
 import ./rules { Rules }
-import ./shedding { moves_stay_sound }
 import ./solver { Solver }
 import ./strategy { Exchange }
-import ./turns { is_sound, loses_in, loses_within, more_turns_lose, next, only_one_wins, wins_in }
+import ./turns {
+  is_sound, loses_in, loses_within, more_turns_lose, moves_stay_sound, next, only_one_wins,
+}
 
 // A losing move, and the opponent's quickest win against it.
 pub data Try { move: Move, answer: Win }

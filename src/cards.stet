@@ -204,6 +204,12 @@ pub spec fn are_run_starts(
   }
 }
 
+// Taking away cards that a hand holds sets no guard bit.
+pub proof fn stays_packed(hand: Cards, pattern: Cards, rank: Rank) {
+  require is_packed(hand), is_packed(pattern), holds(hand, pattern <<% (4 * rank))
+  claim is_packed(hand -% (pattern <<% (4 * rank))) by bits
+}
+
 // A run that's one longer starts just below a run that has been found.
 pub proof fn one_longer(
   starts: Ranks,

@@ -7,8 +7,8 @@ import ./cards
 import ./catalog { Catalog }
 import ./game { Move, Position }
 import ./rules { Rules }
-import ./shedding { Shedder, moves_stay_sound, needs, waiters_shed }
-import ./turns { is_sound, loses_in, loses_within, next, wins_in, wins_within }
+import ./shedding { Shedder, needs, waiters_shed }
+import ./turns { is_sound, loses_in, loses_within, moves_stay_sound, next, wins_in, wins_within }
 
 // A winning move, and the length of the win, which counts that move.
 pub data Win { move: Move, turns: Int }

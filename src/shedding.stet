@@ -4,7 +4,7 @@ part proofs/shedding
 import ./cards { Cards }
 import ./game { Move, Position, is_legal }
 import ./rules { Play, Rules, made_shapes_are_held }
-import ./turns { is_sound, loses_within, next, wins_within }
+import ./turns { loses_within, next, wins_within }
 
 pub type Shedder { pub readonly rules: Rules, known: Map<Cards, Int> = Map() }
   claim every hand, plays in @known { needs(@rules, hand, plays) }

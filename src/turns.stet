@@ -1,7 +1,7 @@
 // What the length of a win is. The claims of other modules use these terms, and none is built.
 import ./cards
 import ./game { Move, Position }
-import ./rules { Rules }
+import ./rules { Rules, made_shapes_are_held }
 
 // Where a move leads, as `Position.after` is proved to work out.
 pub spec fn next(rules: Rules, position: Position, move: Move) -> Position {
@@ -14,6 +14,18 @@ pub spec fn is_sound(rules: Rules, position: Position) -> Bool {
   cards.is_packed(position.mover)
     and cards.is_packed(position.waiter)
     and rules.could_lie(position.on_table)
+}
+
+pub proof fn moves_stay_sound(rules: Rules, position: Position) {
+  require is_sound(rules, position)
+  claim every move: Move {
+    if position.allows(rules, move) { is_sound(rules, next(rules, position, move)) }
+  } by {
+    if move is :play(play) {
+      made_shapes_are_held(rules.shapes[play.shape], rules.joins, position.mover, play.rank)
+      cards.stays_packed(position.mover, rules.shapes[play.shape].pattern, play.rank)
+    }
+  }
 }
 
 // Says whether the mover can go out in that many turns or fewer, against every defense.

@@ -83,7 +83,7 @@ proof fn named_cards_start(named: Cards, lowest: cards.Rank) {
   claim starts_at(named <<% (4 * lowest), lowest) by bits
 }
 
-pub proof fn what_is_left(rules: Rules, hand: Cards, play: Play) {
+proof fn what_is_left(rules: Rules, hand: Cards, play: Play) {
   require cards.is_packed(hand), can_lead(rules, hand, play)
   claim hand != 0 and cards.is_packed(hand -% rules.laid(play))
   claim if play.rank != cards.lowest(hand) {
@@ -168,14 +168,5 @@ proof fn one_more_play(rules: Rules, hand: Cards, plays: Int) {
     } by {
       one_more_play(rules, hand -% rules.laid(play), plays - 1)
     }
-  }
-}
-
-pub proof fn moves_stay_sound(rules: Rules, position: Position) {
-  require is_sound(rules, position)
-  claim every move: Move {
-    if position.allows(rules, move) { is_sound(rules, next(rules, position, move)) }
-  } by {
-    if move is :play(play) { what_is_left(rules, position.mover, play) }
   }
 }
