@@ -84,7 +84,7 @@ fn moves_of(given: Puzzle) -> List<List<Text>> {
 
 fn best_summary(given: Puzzle) -> Text {
   var solution = Report.new(given, Setup { searches: 1 })
-  solution.best_summary()
+  solution.summary(:quickest)
 }
 
 test "every byte of an ending is as the model has it" (seed: u64) {

@@ -11,6 +11,7 @@ import ./ending
 import ./notation { Mistake }
 import ./puzzle
 import ./report { Report }
+import ./strategy { Aim }
 import ./team { Setup }
 
 // Solves an open-hand ending of a climbing card game.
@@ -39,13 +40,11 @@ fn read_puzzle(options: Options) -> puzzle.Puzzle {
 
 fn print_solution(given: puzzle.Puzzle, options: Options) {
   var solution = Report.new(given, Setup { searches: cores.count() })
+  aim: Aim = if options.best { :quickest } else { :plainest }
   if options.proof {
-    solution.write_proof(
-      if options.best { :quickest } else { :plainest },
-      bytes => print_now(bytes),
-    )
+    solution.write_proof(aim, bytes => print_now(bytes))
   } else {
-    print_now(if options.best { solution.best_summary() } else { solution.summary() })
+    print_now(solution.summary(aim))
   }
 }
 

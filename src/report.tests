@@ -130,7 +130,7 @@ test "with --best, a proof also has the length, and the first of the quickest mo
 // Every line of the usual report is accounted for.
 fn check_summary(invented: Game, start: State) {
   var report = report_for(invented, start), solved = Solved.new(invented, start)
-  text = report.summary()
+  text = report.summary(:plainest)
   var sections = text.trim().split_text("\n\n").map(section => section.lines())
   winning = winning_states(edit solved, start)
   (winner, loser) = if winning.is_empty() { ("Bob", "Ann") } else { ("Ann", "Bob") }
@@ -257,7 +257,7 @@ test "every byte that --best prints is the model's" (seed: u64) {
   }
 
   var report = report_for(invented, start), columnist = Columnist { invented }
-  expect report.best_summary() == columnist.column(start)
+  expect report.summary(:quickest) == columnist.column(start)
 }
 
 // Returns the moves that a part of a report lists, without what's said about them.
@@ -273,7 +273,7 @@ test "--best has the usual winner and plays, each move once, and a line of its l
   invented = model.invent(edit rng)
   start = invented.deal_exactly(edit rng, rng.between(7, 10), rng.between(7, 10))
   var report = report_for(invented, start)
-  (usual, text) = (report.summary(), report.best_summary())
+  (usual, text) = (report.summary(:plainest), report.summary(:quickest))
   [winner, "wins", "in", length] = text.lines()[0].words().list() else panic("no length")
   expect usual.starts_with("{winner} wins.\n")
 

@@ -33,6 +33,19 @@ pub fn all_exchanges(edit solver: Solver, position: Position) -> List<Exchange> 
   position.moves(solver.rules).map(reply => exchange(edit solver, position, reply))
 }
 
+// Returns the loser's closest try and its answer, for each turn until the winner is out. The mover
+// has to be the loser.
+pub fn line_from(edit solver: Solver, lost: Position) -> List<Exchange> {
+  var line = List<Exchange>(), faced = lost
+  while solver.chooser.best_try(faced) is some(reply) {
+    answered = exchange(edit solver, faced, reply)
+    line.push(answered)
+    faced = answered.next
+  }
+
+  line
+}
+
 // Says whether the mover could play, but only wins by passing. The move has to win.
 pub fn is_necessary_pass(edit solver: Solver, position: Position, move: Move) -> Bool {
   move is :pass
