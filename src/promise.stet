@@ -8,20 +8,24 @@ import ./catalog { Catalog, Kind }
 import ./game { MoveId }
 import ./hashes
 import ./lanes { Row, at, row }
-import ./splits { Summary }
+import ./splits { Summary, Total }
 
 // The first sixteen are lanes of `features`, and are about the hand that the move leaves. "A over
 // B" is how many of A can each beat a different one of B. Singles and pairs are those that are left
 // when runs are taken out most tidily, and the lowest single isn't counted as beaten.
+//
+// A row's place is its lane, so the order of those sixteen matters. The comparisons of the two
+// hands have to be at the even places, which is where `lanes.least_of_each` leaves them. Each of
+// the splits' totals has to be at its place in `splits.Total`, since they're taken as one row.
 table Factor                 | leading: i16 | following: i16 {
   singles_over_singles       | 572          | 468
-  run_plays                  | -247         | -219
+  tidiest_plays              | -247         | -219
   cards_over_singles         | 222          | 886
-  run_clutter                | -427         | -253
+  least_clutter              | -427         | -253
   rival_cards_over_singles   | 109          | -339
-  overriding_runs            | 78           | 506
+  most_overrides             | 78           | 506
   rival_singles_over_singles | -387         | -53
-  fewest_run_plays           | 4            | -12
+  fewest_plays               | 4            | -12
   rival_cards_over_cards     | -111         | -93
   links                      | -167         | 93
   pairs_over_pairs           | 51           | 117
@@ -43,6 +47,8 @@ table Factor                 | leading: i16 | following: i16 {
   wins                       | 28           | 20
   losses                     | -15          | -9
 }
+
+expect Total.all.all(total => Factor.all[total.place].name == total.name)
 
 const factor_count = 32
 type Weights = [i16; factor_count]
@@ -138,16 +144,19 @@ pub inline fn Matchup.features(self, left: Batch) -> Row {
   singles_below = but_lowest(below(singles, singles_above))
   rival_singles = but_lowest(part(@below, singles_part))
   rival_cards = part(@above, cards_part)
-  least = lanes.least_of_each([
-    plus(singles_above, rival_singles),
-    plus(left.above, rival_singles),
-    plus(singles_below, rival_cards),
-    plus(singles_below, part(@above, singles_part)),
-    plus(below(left.counts, left.above), rival_cards),
-    plus(pairs_above, part(@below, pairs_part)),
-    plus(below(pairs, pairs_above), part(@above, pairs_part)),
-    row(lane => at(left.above, lane, @top)),
-  ])
+
+  // Each comparison is the least of some sums, as in matching.stet.
+  var sums = [row(_ => 0); 8]
+  sums[comparison(:singles_over_singles)] = plus(singles_above, rival_singles)
+  sums[comparison(:cards_over_singles)] = plus(left.above, rival_singles)
+  sums[comparison(:rival_cards_over_singles)] = plus(singles_below, rival_cards)
+  sums[comparison(:rival_singles_over_singles)] = plus(singles_below, part(@above, singles_part))
+  sums[comparison(:rival_cards_over_cards)] = plus(below(left.counts, left.above), rival_cards)
+  sums[comparison(:pairs_over_pairs)] = plus(pairs_above, part(@below, pairs_part))
+  sums[comparison(:rival_pairs_over_pairs)] =
+    plus(below(pairs, pairs_above), part(@above, pairs_part))
+  sums[comparison(:cards_over_rival_top)] = row(lane => at(left.above, lane, @top))
+  least = lanes.least_of_each(sums)
 
   free_sets = lanes.total(row(lane => u8(left.free[lane] > 1)))
   row(lane => {
@@ -164,6 +173,12 @@ pub inline fn Matchup.features(self, left: Batch) -> Row {
       left.totals[lane]
     }
   })
+}
+
+inline fn comparison(factor: Factor) -> Int {
+  require Int(factor) % 2 == 0
+
+  Int(factor) / 2
 }
 
 inline fn part(parts: Row, start: Int) -> Row { row(lane => parts[start + lane % lanes.width]) }

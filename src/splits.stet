@@ -26,7 +26,8 @@ pub data Way {
   clutter: u8 = 0,  // Lower is tidier.
 }
 
-// Where each number is in a Summary's totals. They leave the even places for promise.stet.
+// Where each number is in a Summary's totals. Each has the name and the place of its row in
+// `promise.Factor`, whose even places are taken.
 pub table Total  | place: u8 {
   tidiest_plays  | 1
   least_clutter  | 3
