@@ -1,9 +1,24 @@
-// Which of several moves the report shows. It takes the plainest win, or the closest try.
+// Puts moves in a fixed order of preference, and spots the wins that need no search.
+//
+// The report and the proof show the plainest win, or the closest try, so a change to this order
+// changes what's printed. The search relies on it too, for very large hands and in a scout
+// (roles.stet). It takes a sure win on trust, so a false one would change who wins.
 import ./cards
 import ./catalog { Catalog }
 import ./game { Move, Position }
 import ./rules { Rules }
 import ./tempo { Opponent, Tempo }
+
+// These weigh a move's promise, in which each rank that a play is higher costs 1. The first two are
+// rules of thumb: a point of margin is worth half of the ranks, and a card that's shed is worth
+// two.
+const margin_weight = 8
+const extra_card_weight = 2
+
+// With the same margin, a pass comes just after the highest single, and an override of one card
+// comes after a pass, however low it is.
+const pass_cost = cards.max_ranks
+const override_cost = pass_cost + 1
 
 pub type Chooser {
   pub readonly rules: Rules,
@@ -53,6 +68,9 @@ pub fn Chooser.searched_win(
 }
 
 // Puts the moves with the highest promise first.
+//
+// A library sort can't replace this. `swap_remove` puts the last move in the place of each that's
+// taken, so ties don't stay in the order given, and their order decides which win is printed.
 pub fn Chooser.in_order(self, position: Position, moves: [Move]) -> List<Move> {
   claim every move in result { moves.has(move) }
 
@@ -80,12 +98,11 @@ inline fn Chooser.margin(self, position: Position, move: Move, opponent: Opponen
   if next.is_over() { 0 } else { @tempo.margin(next.waiter, next.on_table, opponent) }
 }
 
-// A play is better if it's low, sheds many cards and doesn't spend an override. A pass ranks just
-// below the highest ordinary play.
+// A play is better if it's low, sheds many cards and doesn't spend an override.
 pub fn Chooser.promise(self, position: Position, move: Move, opponent: Opponent) -> Int {
-  margin = @margin(position, move, opponent)
-  :play(play) = move else return 8 * margin - 16
+  of_margin = margin_weight * @margin(position, move, opponent)
+  :play(play) = move else return of_margin - pass_cost
   shape = @rules.shapes[play.shape]
-  extra_cards = cards.total(shape.pattern) - 1
-  8 * margin + 2 * extra_cards - play.rank - if shape.tier > 0 { 17 } else { 0 }
+  of_cards = extra_card_weight * (cards.total(shape.pattern) - 1)
+  of_margin + of_cards - play.rank - if shape.tier > 0 { override_cost } else { 0 }
 }

@@ -36,6 +36,9 @@ pub inline fn Numbering.number_of(edit self, spot: Spot) -> Int {
 
 fn Numbering.grow(edit self) {
   size = 2 * @slots.size
+
+  // The slots are rebuilt from the spots, so the old ones are freed first, to lower the peak
+  // memory.
   @slots = []
   @slots = List.filled(size, 0)
   for index, spot in @spots {
