@@ -227,7 +227,3 @@ pub proof fn one_longer(
     length + 1,
   ) by bits
 }
-
-pub proof fn runs_of_one(hand: Cards, joins: Ranks, copies: Copies) {
-  claim are_run_starts(ranks_with(hand, copies), hand, joins, copies, 1) by bits
-}

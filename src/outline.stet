@@ -427,12 +427,3 @@ spec fn one_gap_at_a_time(marked: u64) -> u64 {
 
   word
 }
-
-// Removing a gap neither creates nor destroys a run of any size, unless a link leads into the gap.
-pub proof fn runs_survive(word: u64, gap: cards.Rank, copies: Copies, length: RunLength) {
-  require cards.count(word, gap) == 0, gap == 0 or not cards.has(word, gap - 1)
-  claim every start in 0..16 {
-    cards.is_run(remove_gap(word, gap), remove_gap(word, gap), copies, length, start)
-      == cards.is_run(word, word, copies, length, if start < gap { start } else { start + 1 })
-  } by bits
-}

@@ -69,10 +69,6 @@ pub fn Judge.new(catalog: Catalog) -> Judge {
     (weights[0][Int(factor)], weights[1][Int(factor)]) = (factor.following, factor.leading)
   }
 
-  Judge.weighted(catalog, weights)
-}
-
-fn Judge.weighted(catalog: Catalog, weights: [Weights; 2]) -> Judge {
   worth = [weights[0][Int(Factor.pass)], 0]
   var moves: List<MoveValue> = [MoveValue { worth, rank: 0, is_play: false, is_single: false }]
   for kind in catalog.kinds {
