@@ -64,6 +64,8 @@ pub fn Ranking.new(rules: Rules, position: Position) -> Ranking {
   (mover, waiter) = (renumbered(position.mover, ranks), renumbered(position.waiter, ranks))
   var joins = old_joins(rules.joins, ranks)
   proof old_joins_keep_runs(Ranking { ranks, joins }, rules, position.mover)
+
+  // The same argument holds for the other hand.
   proof old_joins_keep_runs(Ranking { ranks, joins }, rules, position.waiter)
 
   // Closing a gap could make a run out of cards that weren't neighbors. Such a gap becomes a break.

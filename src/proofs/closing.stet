@@ -208,11 +208,6 @@ proof fn place_has_a_rank(
   } else {
     prove digit(closed, place) != 0
     places_are_filled(word, 16, place)
-    prove every rank in 0..16 {
-      if cards.count(word, rank) > 0 {
-        cards.count(hand, rank) > 0 and held_below(word, rank) == place_of(hand, pinned, rank)
-      }
-    }
   }
 }
 

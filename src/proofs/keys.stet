@@ -114,7 +114,6 @@ proof fn sorting_keeps_links(
 
   // The last rank has no link, since the rank that it led to would come after it.
   prove every rank in 0..16 { keys[rank] <= in_order[15] }
-  prove not cards.has(links, ranks[15])
 
   prove every place in 0..16 { is_moved(outline, place, hand, links, ranks[place]) } by {
     digit_is_moved(packed, place, hand, links, pinned, ranks[place])
