@@ -9,9 +9,8 @@ import ./game { Move, Position }
 import ./rules { Rules }
 import ./tempo { Opponent, Tempo }
 
-// These weigh a move's promise, in which each rank that a play is higher costs 1. The first two are
-// rules of thumb: a point of margin is worth half of the ranks, and a card that's shed is worth
-// two.
+// In a move's promise, a play costs 1 for each rank above the lowest. On that scale, these rules of
+// thumb make a point of margin worth half of all the ranks, and each extra card worth two.
 const margin_weight = 8
 const extra_card_weight = 2
 
